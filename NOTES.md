@@ -1,0 +1,17 @@
+# Notes
+
+## Open questions about the spec
+- **Is the length a time or a number of moves?** It's taken as the seconds of shuffling, since a host
+  plans by the clock. A harder round fits more moves into the same time.
+- **Does the puzzle give the answer after its pause?** It does: the cups lift. So the answer is in
+  the puzzle's source, and a host shouldn't hand the file to a guest who would read it.
+- **How much may cups overlap?** Not at all, which is the safe reading. A hard round has near misses.
+- **May two keys share a cup?** No, so there can't be more keys than cups.
+
+## Rules that must always hold
+1. Each key is under exactly one cup, or I can see it passing between two.
+2. If I follow the moves that I'm shown, I get the answer.
+3. Cups never overlap or jump, so I can always tell which is which.
+4. A cup looks the same whether or not it hides a key.
+5. The round is as long and as hard as I asked for, or I'm told that it can't be made.
+6. The X-ray replays the same round as the puzzle beside it.
