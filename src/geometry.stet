@@ -25,12 +25,14 @@ spec fn exact_dot(a: Point, b: Point, c: Point, d: Point) -> Int {
   (b.x - a.x) * (d.x - c.x) + (b.y - a.y) * (d.y - c.y)
 }
 
+pub spec fn are_apart(a: Point, b: Point) -> Bool { exact_dot(a, b, a, b) >= cup_size * cup_size }
+
 // Two cups are apart at both ends of the tick that leads up to `tick`, and haven't swung around
 // each other so far that they could have touched in between.
 spec fn is_safe_tick(a: [Point], b: [Point], tick: Int) -> Bool {
-  exact_dot(a[tick - 1], b[tick - 1], a[tick - 1], b[tick - 1]) >= cup_size * cup_size
+  are_apart(a[tick - 1], b[tick - 1])
     and exact_dot(a[tick - 1], b[tick - 1], a[tick], b[tick]) >= cup_size * cup_size
-    and exact_dot(a[tick], b[tick], a[tick], b[tick]) >= cup_size * cup_size
+    and are_apart(a[tick], b[tick])
 }
 
 pub spec fn stay_apart(a: [Point], b: [Point]) -> Bool {
