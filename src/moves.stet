@@ -14,6 +14,13 @@ pub fn Move.places(self) -> List<Place> {
   }
 }
 
+pub fn Move.involves(self, place: Place) -> Bool {
+  match self {
+    :swap(a, b) | :feint(a, b) | :handoff(a, b) => place == a or place == b
+    :turn(a, b, c) => place == a or place == b or place == c
+  }
+}
+
 // Where the cup that starts at `place` ends up.
 pub fn Move.cup_after(self, place: Place) -> Place {
   match self {
