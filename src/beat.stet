@@ -1,6 +1,6 @@
 // A beat is a set of moves that happen at the same time. It refuses any move that a guest couldn't
 // follow, so the composer can propose whatever it likes.
-import ./geometry { Track, are_clear, is_smooth, never_jumps, stay_apart }
+import ./geometry { Track, are_apart, are_clear, is_smooth, never_jumps, stay_apart }
 import ./motion { Style, Ticks, cup_track }
 import ./moves { Move }
 import ./stage { Place, Stage }
@@ -42,6 +42,16 @@ pub type Beat {
   claim every move in @moves {
     if move is :handoff(_, _) { @moves.size == 1 }
   }
+
+// Two cups that ended at the same place would overlap there.
+pub proof fn cups_end_apart(beat: Beat, a: Place, b: Place) {
+  require 0 <= a < beat.ends.size, 0 <= b < beat.ends.size
+  claim if a != b { beat.ends[a] != beat.ends[b] }
+
+  prove if a != b {
+    are_apart(beat.tracks[a][beat.ticks], beat.tracks[b][beat.ticks])
+  }
+}
 
 // A beat in which every cup stands still.
 pub fn Beat.new(stage: Stage, ticks: Ticks) -> Beat {

@@ -1,4 +1,4 @@
-// What each move does to the cups and the keys, leaving aside how it looks.
+// What each move does to the cups, leaving aside how it looks.
 import ./stage { Place, Stage }
 
 pub type Move =
@@ -38,11 +38,6 @@ pub fn Move.cup_after(self, place: Place) -> Place {
   }
 }
 
-// Where the key that starts at `place` ends up.
-pub fn Move.key_after(self, place: Place) -> Place {
-  if self is :handoff(from, to) and place == from { to } else { @cup_after(place) }
-}
-
 // Whether the move's places are on the stage, and are all different.
 pub fn Move.fits(self, stage: Stage) -> Bool {
   are_different = match self {
@@ -62,11 +57,10 @@ pub fn Move.description(self) -> Text {
   }
 }
 
-test "each move takes cups and keys where its name says" {
-  expect [0, 1, 2, 3].map(place => Move.swap(0, 2).key_after(place)) == [2, 1, 0, 3]
-  expect [0, 1, 2, 3].map(place => Move.turn(0, 2, 1).key_after(place)) == [2, 0, 1, 3]
-  expect [0, 1, 2, 3].map(place => Move.feint(0, 2).key_after(place)) == [0, 1, 2, 3]
-  expect Move.handoff(0, 2).key_after(0) == 2
+test "each move takes the cups where its name says" {
+  expect [0, 1, 2, 3].map(place => Move.swap(0, 2).cup_after(place)) == [2, 1, 0, 3]
+  expect [0, 1, 2, 3].map(place => Move.turn(0, 2, 1).cup_after(place)) == [2, 0, 1, 3]
+  expect [0, 1, 2, 3].map(place => Move.feint(0, 2).cup_after(place)) == [0, 1, 2, 3]
   expect Move.handoff(0, 2).cup_after(0) == 0
 }
 

@@ -1,0 +1,89 @@
+// A round is its beats, and where every key is between them.
+import ./beat { Beat, cups_end_apart }
+import ./stage { Place, Stage }
+
+// The place of each key.
+pub type Hiding = List<Place>
+
+// `hidings[n]` says where the keys are after n beats.
+pub type Round {
+  pub readonly stage: Stage,
+  pub readonly beats: List<Beat>,
+  pub readonly hidings: List<Hiding>,
+}
+  claim @hidings.size == @beats.size + 1
+  claim every beat in @beats { beat.stage == @stage }
+
+  // Between beats, no key is lost or added, and each has a cup to itself.
+  claim every hiding in @hidings {
+    hiding.size == @hidings[0].size and is_hidden(hiding, @stage)
+  }
+
+  // A key never moves in a way that guests aren't shown.
+  claim every n in 0..@beats.size, key in 0..@hidings[n].size {
+    is_shown(@beats[n], @hidings[n][key], @hidings[n + 1][key])
+  }
+
+  // A handoff always has a key to show.
+  claim every n in 0..@beats.size {
+    if @beats[n].handoff() is some((from, _)) { @hidings[n].has(from) }
+  }
+
+spec fn is_hidden(hiding: [Place], stage: Stage) -> Bool {
+  (every place in hiding { 0 <= place < stage.spots.size })
+    and every a in 0..hiding.size, b in 0..hiding.size {
+      if a != b { hiding[a] != hiding[b] }
+    }
+}
+
+// What a guest concludes about a key that was at `before`: it went where it was seen to slide, or
+// else to where the cup that covered it came to rest.
+spec fn is_shown(beat: Beat, before: Place, after: Place) -> Bool {
+  if beat.moves is [:handoff(from, to)] and from == before {
+    after == to
+  } else {
+    beat.tracks[before][beat.ticks] == beat.stage.spots[after]
+  }
+}
+
+pub fn Round.new(stage: Stage, start: [Place]) -> Round {
+  require every place in start { 0 <= place < stage.spots.size }
+  require every a in 0..start.size, b in 0..start.size {
+    if a != b { start[a] != start[b] }
+  }
+
+  Round { stage, beats: [], hidings: [start] }
+}
+
+pub fn Round.start(self) -> [Place] { @hidings[0] }
+
+// Where the keys are after the last beat.
+pub fn Round.answer(self) -> [Place] { @hidings[@beats.size] }
+
+pub fn Round.ticks(self) -> Int { @beats.sum(beat => beat.ticks) }
+
+// Whether there's a key to hand off at `from`, and room for it at `to`.
+pub fn Round.can_hand_off(self, from: Place, to: Place) -> Bool {
+  @answer().has(from) and not @answer().has(to)
+}
+
+pub fn Round.add(edit self, take beat: Beat) {
+  require beat.stage == @stage
+  require if beat.handoff() is some((from, to)) { @can_hand_off(from, to) }
+  claim @beats == old @beats + [old beat] and @stage == old @stage
+  claim @hidings[0] == (old @hidings)[0]
+
+  next = @answer().map(place => key_after(beat, place))
+  prove every a in 0..next.size, b in 0..next.size {
+    if a != b { next[a] != next[b] }
+  } by {
+    cups_end_apart(beat, @answer()[a], @answer()[b])
+  }
+
+  @hidings.push(next)
+  @beats.push(beat)
+}
+
+fn key_after(beat: Beat, place: Place) -> Place {
+  if beat.handoff() is some((from, to)) and place == from { to } else { beat.ends[place] }
+}

@@ -1,0 +1,15 @@
+import ./helpers { round_of }
+
+test "keys ride with their cups, except when they're handed off" {
+  round = round_of(5, [0, 4], [:swap(0, 1), :feint(1, 2), :turn(1, 4, 3), :handoff(3, 0)])
+  expect round.hidings == [[0, 4], [1, 4], [1, 4], [4, 3], [4, 0]]
+  expect round.start() == [0, 4] and round.answer() == [4, 0]
+  expect round.ticks() == 160
+}
+
+test "a handoff needs a key to give and an empty cup to take it" {
+  round = round_of(4, [0, 1], [])
+  expect round.can_hand_off(0, 2)
+  expect not round.can_hand_off(0, 1)
+  expect not round.can_hand_off(2, 3)
+}
