@@ -1,0 +1,121 @@
+// Makes up rounds at random. Nothing here has to be right, since beats refuse unfair moves.
+import random { Rng }
+import ./beat { Beat }
+import ./motion { Style }
+import ./moves { Move }
+import ./round { Round }
+import ./stage { Place, Stage }
+
+// A handoff lasts at least 0.8 seconds at any difficulty, so that the key can be seen.
+const shortest_handoff = 32
+
+// A handoff shows where its key is, so a late one would give the answer away.
+const handoff_deadline_percent = 60
+
+// How to shuffle, at an intensity that's on the same scale as difficulty.
+data Manner {
+  pace: F64,         // ticks in a beat
+  gap: F64,          // between the centers of cups that pass each other
+  busy_share: F64,   // of the cups that move in a beat
+  feint_share: F64,  // of the moves
+}
+
+fn Manner.new(intensity: F64) -> Manner {
+  // The pace follows the intensity beyond 1 to 10, so that the composer can correct its aim at
+  // either end. The rest can't: a wider gap would only bring cups nearer to those standing by.
+  heat = (intensity - 1.0) / 9.0
+  bounded = heat.clamp(0.0, 1.0)
+  Manner {
+    pace: 58.0 * 0.25.pow(heat),
+    gap: 147.0 - 39.0 * bounded,
+    busy_share: 0.3 + 0.6 * bounded,
+    feint_share: 0.12 + 0.15 * bounded,
+  }
+}
+
+// Returns none if the intensity is so high that no move can be followed.
+pub fn draft(stage: Stage, keys: Size, ticks: Int, intensity: F64, edit rng: Rng) -> Round? {
+  require keys <= stage.cups(), ticks >= 1
+
+  manner = Manner(intensity)
+  var round = Round(stage, rng.sample(stage.places(), keys))
+  var last_moved = List.filled(stage.cups(), 0)  // for each place, when its last move ended
+  var now = 0, shuffles_to_handoff = rng.between(2, 4)
+  while now < ticks {
+    length = beat_length(ticks - now, manner.pace, edit rng)
+    handoff_length = max(length, shortest_handoff)
+    is_early = (now + handoff_length) * 100 <= ticks * handoff_deadline_percent
+    if shuffles_to_handoff <= 0 and is_early and keys < stage.cups() {
+      round.add(try handoff_beat(round, handoff_length, edit rng))
+      now += handoff_length
+      shuffles_to_handoff = rng.between(5, 9)
+    } else {
+      beat = try shuffle_beat(stage, length, manner, last_moved, edit rng)
+      now += length
+      for place, edit time in last_moved {
+        if beat.involves(place) { time = now }
+      }
+
+      round.add(beat)
+      shuffles_to_handoff -= 1
+    }
+  }
+
+  round
+}
+
+// Shares the time that's left among beats of about `pace`, with a slightly uneven rhythm.
+fn beat_length(ticks_left: Int, pace: F64, edit rng: Rng) -> Int {
+  beats_left = (F64(ticks_left) / pace).round().to_int_clamped(1, ticks_left)
+  even = ticks_left / beats_left
+  if beats_left == 1 { even } else { even + rng.between(-(even / 8), even / 8) }
+}
+
+// This isn't told where the keys are, so a guest can't learn that from which cups are moved.
+fn shuffle_beat(
+  stage: Stage,
+  ticks: Int,
+  manner: Manner,
+  last_moved: [Int],
+  edit rng: Rng,
+) -> Beat? {
+  // Cups that have rested longest go first, which keeps every key in play.
+  var leaders = stage.places()
+  rng.shuffle(edit leaders)
+  leaders.sort_by(place => last_moved[place])
+
+  cups_per_move = 2.3
+  wanted = (F64(stage.cups()) * manner.busy_share / cups_per_move + rng.float()).floor()
+  var beat = Beat(stage, ticks)
+  for leader in leaders {
+    move = propose_move(beat, leader, manner, edit rng) else continue
+    is_added = beat.add(move, Style { gap: manner.gap, is_clockwise: rng.chance(0.5) })
+    if is_added and F64(beat.moves.size) >= wanted { break }
+  }
+
+  if beat.moves.is_empty() { none } else { beat }
+}
+
+// Returns none if the leader is busy, or all its neighbors are.
+fn propose_move(beat: Beat, leader: Place, manner: Manner, edit rng: Rng) -> Move? {
+  if beat.involves(leader) { return none }
+  free = beat.stage.neighbors(leader).filter(place => not beat.involves(place))
+  partner = try rng.choice(free)
+  if rng.chance(manner.feint_share) { return :feint(leader, partner) }
+
+  thirds = free.filter(place => beat.stage.are_neighbors(place, partner))
+  if rng.chance(0.4) and rng.choice(thirds) is some(third) { return :turn(leader, partner, third) }
+  :swap(leader, partner)
+}
+
+fn handoff_beat(round: Round, ticks: Int, edit rng: Rng) -> Beat? {
+  handoffs = round.answer().flat_map(from => {
+    empty = round.stage.neighbors(from).filter(to => round.can_hand_off(from, to))
+    empty.map(to => Move.handoff(from, to))
+  })
+
+  move = rng.choice(handoffs) else panic("some key is next to an empty cup")
+
+  var beat = Beat(round.stage, ticks)
+  if beat.add(move, Style { gap: 0.0, is_clockwise: true }) { beat } else { none }
+}

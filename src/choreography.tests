@@ -1,0 +1,53 @@
+type FewCups = Int where 2 <= it <= 14
+type FewTicks = Int where 40 <= it <= 400
+type Intensity = Int where 1 <= it <= 9
+
+fn drafted(cups: Int, keys: Int, ticks: Int, intensity: Int, seed: Int) -> Round {
+  var rng = random.new(seed)
+  draft(Stage(cups), keys, ticks, F64(intensity), edit rng) else panic("the intensity is moderate")
+}
+
+test "a draft fills its time exactly, and something moves in every beat" (
+  cups: FewCups,
+  keys: u8,
+  ticks: FewTicks,
+  intensity: Intensity,
+  seed: u16,
+) {
+  round = drafted(cups, 1 + Int(keys) % cups, ticks, intensity, seed)
+  expect round.ticks() == ticks
+  expect round.beats.all(beat => not beat.moves.is_empty())
+}
+
+test "a round of ordinary length has every kind of move" {
+  moves = drafted(5, 2, 800, 5, each(0..10)).beats.flat_map(beat => copy beat.moves)
+  expect moves.any(move => move is :swap(_, _))
+  expect moves.any(move => move is :turn(_, _, _))
+  expect moves.any(move => move is :feint(_, _))
+  expect moves.any(move => move is :handoff(_, _))
+}
+
+test "handoffs are slow enough to see, and too early to give the answer away" {
+  var now = 0
+  for beat in drafted(4, 2, 800, each(1, 9), each(0..10)).beats {
+    now += beat.ticks
+    if beat.handoff() is not none { expect beat.ticks >= 32 and now <= 480 }
+  }
+}
+
+test "the last move is no clue to where the key is" {
+  var hits = 0, chance_hits = 0.0
+  for seed in 0..300 {
+    round = drafted(6, 1, 240, 5, seed)
+    last = round.beats[round.beats.size - 1]
+    if last.involves(round.answer()[0]) { hits += 1 }
+    chance_hits += F64(round.stage.places().count(place => last.involves(place))) / 6.0
+  }
+
+  expect (F64(hits) - chance_hits).abs() < 26.0  // This is three standard deviations.
+}
+
+test "an impossible intensity gives no draft" {
+  var rng = random.new(1)
+  expect draft(Stage(3), 1, 400, 20.0, edit rng) is none
+}
