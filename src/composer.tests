@@ -1,0 +1,42 @@
+import ./helpers { round_of }
+
+type FewCups = Int where 2 <= it <= 12
+type OrdinarySeconds = Int where 10 <= it <= 15
+
+test "any ordinary request is met" (
+  cups: FewCups,
+  keys: u8,
+  seconds: OrdinarySeconds,
+  difficulty: Difficulty,
+  seed: Int,
+) {
+  request = Request { cups, keys: 1 + Int(keys) % cups, seconds, difficulty }
+  round = compose(request, seed).round
+  expect round.stage.cups() == cups and round.answer().size == request.keys
+  expect round.ticks() == seconds * 40
+
+  score = measure(round) else panic("a key moves")
+  expect (score.level() - F64(difficulty)).abs() <= 0.25
+}
+
+test "a harder round is both faster and closer" {
+  request = Request { cups: 5, keys: 2, seconds: 20, difficulty: each(1..=8) }
+  easy = compose(request, 7).score
+  hard = compose(Request { ..request, difficulty: request.difficulty + 2 }, 7).score
+  expect hard.speed > easy.speed and hard.clearance < easy.clearance
+}
+
+test "a seed repeats its round" {
+  request = Request { cups: 5, keys: 2, seconds: 10, difficulty: 5 }
+  expect compose(request, 1).round == compose(request, 1).round
+  expect compose(request, 1).round != compose(request, 2).round
+}
+
+expect compose(Request { cups: 9, keys: 9, seconds: 1, difficulty: 1 }, 1) fails TooShort {}
+
+test "a key that sits still after it was seen is a giveaway" {
+  expect has_no_giveaway(round_of(4, [0, 3], [:swap(0, 1), :feint(3, 2)]))
+  expect not has_no_giveaway(round_of(4, [0, 3], [:swap(0, 1)]))
+  expect not has_no_giveaway(round_of(4, [0], [:swap(0, 1), :handoff(1, 3), :swap(0, 1)]))
+  expect has_no_giveaway(round_of(4, [0], [:handoff(0, 1), :swap(0, 1)]))
+}
