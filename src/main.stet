@@ -1,17 +1,20 @@
 import cli
 import io
 import ./composer { Difficulty, Request, compose }
+import ./pictures
 import ./report
 
 type Cups = u32 where it >= 2, "has to be at least 2"
 type Count = u32 where it >= 1, "has to be at least 1"
 
-// Makes a round of Follow the Hidden Key.
+// Makes a round of Follow the Hidden Key, as puzzle.svg.
 data Options {
   cups: Cups = 5,              // how many cups
   keys: Count = 1,             // how many keys
   length: Count = 15,          // how long the cups are shuffled for
   difficulty: Difficulty = 5,  // from 1, slow and wide, to 10, fast and close
+  pause: Count = 10,           // how long guests have to guess
+  out: cli.File?,              // where to write, in place of this folder
   seed: Int?,                  // repeats an earlier round
   answer: Bool,                // also print the moves and the answer
 } where keys <= cups, "there can't be more keys than cups"
@@ -21,7 +24,14 @@ Options is cli.Cli {
   keys as "-k --keys N",
   length as "-l --length SECONDS",
   difficulty as "-d --difficulty LEVEL",
+  pause as "-p --pause SECONDS",
+  out as "-o --out FOLDER",
   seed as "-s --seed N"
+}
+
+fn save_pictures(folder: Path, puzzle_svg: Str) {
+  io.make_folders(folder)
+  io.save("{folder}/puzzle.svg", puzzle_svg)
 }
 
 fn main() -> u8 {
@@ -38,6 +48,11 @@ fn main() -> u8 {
       1,
       "hidden-key: that's too short to move every key at this difficulty, so try a greater --length",
     )
+  }
+
+  folder: Path = if options.out is some(out) { out.path() } else { "." }
+  save_pictures(folder, pictures.puzzle_svg(puzzle, options.pause)) catch e {
+    return io.report(3, "hidden-key: {e}")
   }
 
   var text = report.summary(puzzle)

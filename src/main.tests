@@ -1,5 +1,5 @@
 // These tests run the real main on a simulated machine.
-import server/scenarios { CommandResult, run_command }
+import server/scenarios { CommandResult, read_file, run_command, write_file }
 
 fn with_tool(scene: fn()) { scenarios.run(main, autostart: false, scene) }
 
@@ -28,6 +28,7 @@ table Mistake | arguments: Str | message: Str {
   no_keys     | "-k 0"         | "has to be at least 1"
   many_keys   | "-c 3 -k 4"    | "there can't be more keys than cups"
   no_length   | "-l 0"         | "has to be at least 1"
+  no_pause    | "-p 0"         | "has to be at least 1"
   too_easy    | "-d 0"         | "has to be from 1 to 10"
   too_hard    | "-d 11"        | "has to be from 1 to 10"
 }
@@ -47,5 +48,24 @@ test "a round that can't be made is refused" with scenarios {
       exit_code: 1,
       stderr: "hidden-key: that's too short to move every key at this difficulty, so try a greater --length\n",
     }
+
+    expect read_file("puzzle.svg") is none
+  })
+}
+
+test "the puzzle is saved here, or in the folder that's named" with scenarios {
+  with_tool(() => {
+    expect run_command("-l 6 -s 1").exit_code == 0
+    expect run_command("-l 6 -s 1 --out party/one").exit_code == 0
+    expect (read_file("puzzle.svg") else "").starts_with("<svg ")
+    expect read_file("party/one/puzzle.svg") == read_file("puzzle.svg")
+  })
+}
+
+test "a folder that can't be made is reported" with scenarios {
+  with_tool(() => {
+    write_file("taken", "a file")
+    result = run_command("-l 6 --out taken")
+    expect result.exit_code == 3 and result.stdout == "" and result.stderr.contains("taken")
   })
 }

@@ -1,0 +1,95 @@
+// The drawings of the cups, the keys and the table.
+import ./geometry { Point }
+import ./keys
+import ./stage { Stage }
+import ./svg { placed }
+
+const width = 1280
+const height = 720
+
+// The part of the picture that the stage is scaled to fit, and the room that moves need around it.
+const felt_center = Point { x: 640, y: 384 }
+const felt_width = 1160
+const felt_height = 544
+const stage_margin = 130
+
+const paints = """
+  <radialGradient id='felt' r='.7'><stop stop-color='#1f8562'/><stop offset='1' stop-color='#0b4435'/></radialGradient>
+  <linearGradient id='lacquer'><stop stop-color='#8f1420'/><stop offset='.3' stop-color='#f2503f'/><stop offset='.55' stop-color='#d42a2c'/><stop offset='1' stop-color='#6e0e1c'/></linearGradient>
+  <linearGradient id='brass'><stop stop-color='#a8741f'/><stop offset='.3' stop-color='#ffe9a3'/><stop offset='1' stop-color='#8a5a14'/></linearGradient>
+  """
+
+// All of this has to lie inside a circle of `geometry.cup_size` around the origin.
+pub const solid_cup = """
+  <path d='M-27 -39L-41 26A41 13 0 0 0 41 26L27 -39Z' fill='url(#lacquer)'/>
+  <path d='M-39 17L-41 26A41 13 0 0 0 41 26L39 17A39 12 0 0 1 -39 17Z' fill='url(#brass)'/>
+  <path d='M-30 -25L-31 -21A31 10 0 0 0 31 -21L30 -25A30 10 0 0 1 -30 -25Z' fill='url(#brass)'/>
+  <ellipse cy='-39' rx='27' ry='9' fill='#f4705a'/>
+  <ellipse cy='-39' rx='20' ry='6' fill='#c9302f'/>
+  """
+
+// Draws whichever cup was given to `document`.
+pub const cup = "<use href='#cup'/>"
+
+// A key is small enough to be covered by a cup at the same point.
+pub fn key(number: Int) -> Text {
+  letter = keys.letter(number)
+  size = 22 / letter.size + 2 * (letter.size - 1)
+  shape = "M-3 9H35V27H29V19H25V25H19V19H-3A16 16 0 1 1 -3 9Z"
+  "<g class='key'><path d='{shape}' fill='{keys.fill(number)}' stroke='#20242c' stroke-width='1.5'/>"
+    + "<text x='-18' y='{14 + size / 3}' font-size='{size}' fill='#20242c'>{letter}</text></g>"
+}
+
+// A mat and a number for each place.
+pub fn mats(stage: Stage) -> Text {
+  var drawing = ""
+  for place, spot in stage.spots {
+    mat = "<ellipse cy='26' rx='56' ry='22' fill='#000' opacity='.2'/>"
+    number = "<text y='82' font-size='30' fill='#bfe8d2' opacity='.8'>{place + 1}</text>"
+    drawing.add(placed(spot, mat + number))
+  }
+
+  drawing
+}
+
+pub fn headline(words: Str) -> Text {
+  "<text x='{width / 2}' y='60' font-size='38' fill='#fff4dc'>{words}</text>"
+}
+
+pub fn footnote(words: Str) -> Text {
+  "<text x='{width / 2}' y='704' font-size='17' font-weight='normal' fill='#a9a3b8'>{words}</text>\n"
+}
+
+// A bar above the table that runs out over the given time.
+pub fn countdown(start: Int, length: Int) -> Text {
+  shrink = "<animate attributeName='width' values='480;0' begin='{start}ms' dur='{length}ms'/>"
+  "<rect x='400' y='76' width='0' height='7' rx='3.5' fill='#ffd23f'>{shrink}</rect>\n"
+}
+
+// `on_table` is in the stage's coordinates, and `captions` are in the picture's.
+pub fn document(title: Str, cup_drawing: Str, stage: Stage, on_table: Str, captions: Str) -> Text {
+  corner = stage.far_corner()
+  scale = min(
+    F64(felt_width) / F64(corner.x + 2 * stage_margin),
+    F64(felt_height) / F64(corner.y + 2 * stage_margin),
+  )
+  fit = "translate({felt_center.x} {felt_center.y}) scale({scale.to_fixed(5)}) "
+    + "translate({-corner.x / 2} {-corner.y / 2})"
+  """
+    <svg xmlns='http://www.w3.org/2000/svg' viewBox='0 0 {width} {height}' style='background:#17131f' font-family='Verdana, DejaVu Sans, sans-serif' font-weight='bold' text-anchor='middle'>
+    <title>{title}</title>
+    <defs>
+    {paints}
+    <g id='cup'>
+    {cup_drawing}
+    </g>
+    </defs>
+    <rect width='{width}' height='{height}' fill='#17131f'/>
+    <rect x='34' y='101' width='1212' height='570' rx='64' fill='url(#felt)' stroke='#6b4021' stroke-width='16'/>
+    <rect x='42' y='109' width='1196' height='554' rx='56' fill='none' stroke='#d9ac55' stroke-width='2'/>
+    <g transform='{fit}'>
+    {on_table}</g>
+    {captions}</svg>
+
+    """
+}

@@ -1,0 +1,36 @@
+import ./helpers { round_of }
+import ./moves { Move }
+import ./score { Score }
+
+fn puzzle_of(start: [Int], moves: [Move]) -> Puzzle {
+  Puzzle { round: round_of(5, start, moves), score: Score { speed: 2.0, clearance: 0.46 }, seed: 7 }
+}
+
+// Leaves out the keys' drawings and the line that announces the answer.
+fn without_keys(picture: Str) -> List<Text> {
+  lines = picture.lines().map(line => "{line}")
+  lines.filter(line => not line.contains("class='key'") and not line.contains("under cup"))
+}
+
+test "where the key is changes nothing else in the puzzle" {
+  moves: List<Move> = [:swap(0, 1), :turn(1, 2, 4), :feint(3, 4)]
+  first = puzzle_svg(puzzle_of([0], moves), 10)
+  other = puzzle_svg(puzzle_of([each(1..5)], moves), 10)
+  expect first != other
+  expect without_keys(first) == without_keys(other)
+}
+
+test "the puzzle asks when the shuffle ends, and answers after the pause" {
+  // The shuffle runs from 4.1 to 6.1 seconds, and the cups take half a second to rise.
+  picture = puzzle_svg(puzzle_of([0], [:swap(0, 1), :swap(1, 2)]), 7)
+  expect picture.contains(shown_for(6100, 7000, art.headline("Which cup hides the key?")))
+  expect picture.contains(shown_from(13_600, art.headline("The key is under cup 3")))
+}
+
+test "a key is drawn at the start, at the end and when it's handed off" {
+  picture = puzzle_svg(puzzle_of([0, 4], [:swap(0, 1), :handoff(4, 2), :swap(2, 1)]), 10)
+  expect picture.count(art.key(0)) == 2
+  expect picture.count(art.key(1)) == 3
+  expect picture.contains("Follow the gold key A and the blue key B")
+  expect picture.contains("A: cup 3 · B: cup 2")
+}

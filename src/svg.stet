@@ -1,0 +1,44 @@
+// The pieces of SVG animation that the pictures are built from. Times are in milliseconds.
+//
+// This builds Text, because Html allows no values in an animation's attributes. Nothing needs
+// escaping, since only numbers and the program's own words go in.
+import ./geometry { Point }
+import ./motion { ticks_per_second }
+
+pub const tick_ms = 1000 / ticks_per_second
+
+pub fn placed(at: Point, content: Str) -> Text {
+  "<g transform='translate({at.x} {at.y})'>{content}</g>\n"
+}
+
+pub fn shown_until(end: Int, content: Str) -> Text {
+  "<g><set attributeName='visibility' to='hidden' begin='{end}ms'/>{content}</g>\n"
+}
+
+pub fn shown_from(start: Int, content: Str) -> Text {
+  "<g visibility='hidden'><set attributeName='visibility' to='visible' begin='{start}ms'/>{content}</g>\n"
+}
+
+pub fn shown_for(start: Int, length: Int, content: Str) -> Text {
+  show = "<set attributeName='visibility' to='visible' begin='{start}ms' dur='{length}ms'/>"
+  "<g visibility='hidden'>{show}{content}</g>\n"
+}
+
+// What an element does at the end of its track: it stays there, or is back where it was `placed`.
+pub table Ending | fill: Str {
+  stay           | "freeze"
+  go_back        | "remove"
+}
+
+// Moves the element that this is put in, by one point of the track at each tick.
+pub fn follow(track: [Point], start: Int, ending: Ending) -> Text {
+  timing = "begin='{start}ms' dur='{(track.size - 1) * tick_ms}ms' fill='{ending.fill}'"
+  values = track.map(at => "{at.x} {at.y}").join(";")
+  "\n<animateTransform attributeName='transform' type='translate' {timing} values='{values}'/>"
+}
+
+test "a track of three points takes two ticks" {
+  track = [Point { x: 0, y: 0 }, Point { x: 5, y: -1 }, Point { x: 9, y: 0 }]
+  expect follow(track, 300, :stay)
+    .ends_with("begin='300ms' dur='50ms' fill='freeze' values='0 0;5 -1;9 0'/>")
+}
