@@ -13,6 +13,9 @@ const felt_width = 1160
 const felt_height = 544
 const stage_margin = 130
 
+// How far below its cup's center a key lies.
+const key_middle = 14
+
 const paints = """
   <radialGradient id='felt' r='.7'><stop stop-color='#1f8562'/><stop offset='1' stop-color='#0b4435'/></radialGradient>
   <linearGradient id='lacquer'><stop stop-color='#8f1420'/><stop offset='.3' stop-color='#f2503f'/><stop offset='.55' stop-color='#d42a2c'/><stop offset='1' stop-color='#6e0e1c'/></linearGradient>
@@ -28,6 +31,14 @@ pub const solid_cup = """
   <ellipse cy='-39' rx='20' ry='6' fill='#c9302f'/>
   """
 
+// The same outline, for the X-ray.
+pub const glass_cup = """
+  <g fill='#cdefff' fill-opacity='.16' stroke='#dff6ff' stroke-width='2' stroke-linejoin='round'>
+  <path d='M-27 -39L-41 26A41 13 0 0 0 41 26L27 -39A27 9 0 0 1 -27 -39Z'/>
+  <ellipse cy='-39' rx='27' ry='9' fill-opacity='.35'/>
+  </g>
+  """
+
 // Draws whichever cup was given to `document`.
 pub const cup = "<use href='#cup'/>"
 
@@ -37,7 +48,14 @@ pub fn key(number: Int) -> Text {
   size = 22 / letter.size + 2 * (letter.size - 1)
   shape = "M-3 9H35V27H29V19H25V25H19V19H-3A16 16 0 1 1 -3 9Z"
   "<g class='key'><path d='{shape}' fill='{keys.fill(number)}' stroke='#20242c' stroke-width='1.5'/>"
-    + "<text x='-18' y='{14 + size / 3}' font-size='{size}' fill='#20242c'>{letter}</text></g>"
+    + "<text x='-18' y='{key_middle + size / 3}' font-size='{size}' fill='#20242c'>{letter}</text></g>"
+}
+
+// The way that a key goes in one beat.
+pub fn trail(number: Int, track: [Point]) -> Text {
+  points = track.map(at => "{at.x},{at.y + key_middle}").join(" ")
+  pen = "stroke='{keys.fill(number)}' stroke-width='6' stroke-linecap='round' opacity='.45'"
+  "<polyline points='{points}' fill='none' {pen}/>"
 }
 
 // A mat and a number for each place.

@@ -7,7 +7,7 @@ import ./report
 type Cups = u32 where it >= 2, "has to be at least 2"
 type Count = u32 where it >= 1, "has to be at least 1"
 
-// Makes a round of Follow the Hidden Key, as puzzle.svg.
+// Makes a round of Follow the Hidden Key, as puzzle.svg and xray.svg.
 data Options {
   cups: Cups = 5,              // how many cups
   keys: Count = 1,             // how many keys
@@ -29,9 +29,13 @@ Options is cli.Cli {
   seed as "-s --seed N"
 }
 
-fn save_pictures(folder: Path, puzzle_svg: Str) {
+// However this is interrupted, it never leaves a puzzle beside another round's X-ray.
+fn save_pictures(folder: Path, puzzle_svg: Str, xray_svg: Str) {
   io.make_folders(folder)
+  _lock = io.lock("{folder}/")
+  io.remove("{folder}/xray.svg")
   io.save("{folder}/puzzle.svg", puzzle_svg)
+  io.save("{folder}/xray.svg", xray_svg)
 }
 
 fn main() -> u8 {
@@ -51,7 +55,11 @@ fn main() -> u8 {
   }
 
   folder: Path = if options.out is some(out) { out.path() } else { "." }
-  save_pictures(folder, pictures.puzzle_svg(puzzle, options.pause)) catch e {
+  save_pictures(
+    folder,
+    pictures.puzzle_svg(puzzle, options.pause),
+    pictures.xray_svg(puzzle),
+  ) catch e {
     return io.report(3, "hidden-key: {e}")
   }
 

@@ -1,5 +1,7 @@
 // These tests run the real main on a simulated machine.
-import server/scenarios { CommandResult, read_file, run_command, write_file }
+import server/scenarios {
+  CommandResult, check_concurrent, read_file, set_disk_fault, run_command, write_file,
+}
 
 fn with_tool(scene: fn()) { scenarios.run(main, autostart: false, scene) }
 
@@ -53,12 +55,14 @@ test "a round that can't be made is refused" with scenarios {
   })
 }
 
-test "the puzzle is saved here, or in the folder that's named" with scenarios {
+test "the pictures are saved here, or in the folder that's named" with scenarios {
   with_tool(() => {
     expect run_command("-l 6 -s 1").exit_code == 0
     expect run_command("-l 6 -s 1 --out party/one").exit_code == 0
     expect (read_file("puzzle.svg") else "").starts_with("<svg ")
     expect read_file("party/one/puzzle.svg") == read_file("puzzle.svg")
+    expect (read_file("xray.svg") else "").contains("X-ray replay")
+    expect read_file("party/one/xray.svg") == read_file("xray.svg")
   })
 }
 
@@ -67,5 +71,28 @@ test "a folder that can't be made is reported" with scenarios {
     write_file("taken", "a file")
     result = run_command("-l 6 --out taken")
     expect result.exit_code == 3 and result.stdout == "" and result.stderr.contains("taken")
+  })
+}
+
+test "two runs at once leave one round's pictures" with scenarios {
+  with_tool(() => check_concurrent("-c 3 -l 6 -d 1 -s 1", "-c 3 -l 6 -d 1 -s 2"))
+}
+
+fn seed_in(file: Str) -> Text? {
+  picture = try read_file(file)
+  "{(try picture.cut_text("seed ").1).cut('<').0}"
+}
+
+test "a failing disk never leaves a puzzle beside another round's X-ray" with scenarios {
+  operations = each(0..16)
+  with_tool(() => {
+    expect run_command("-c 3 -l 6 -d 1 -s 1").exit_code == 0
+    set_disk_fault(:error_after(operations), optional: true)
+    result = run_command("-c 3 -l 6 -d 1 -s 2")
+    set_disk_fault(:ok)
+
+    saved = (seed_in("puzzle.svg") else "none", seed_in("xray.svg") else "none")
+    expect saved.0 != "none" and (saved.1 == saved.0 or saved.1 == "none")
+    if saved != ("2", "2") { expect result.exit_code == 3 }
   })
 }

@@ -1,21 +1,23 @@
-// Turns a round into an animated picture. The keys are shown, the cups come down and are shuffled,
-// and at the end they rise again.
+// Turns a round into two animated pictures. In both, the keys are shown, the cups come down and are
+// shuffled, and at the end they rise again.
 import ./art
 import ./beat { Beat }
 import ./composer { Puzzle }
-import ./geometry { Point }
+import ./geometry { Point, Track }
 import ./keys
 import ./motion { lift_height, slide_track }
 import ./round { Round }
-import ./stage { Stage }
+import ./stage { Place, Stage }
 import ./svg { follow, placed, shown_for, shown_from, shown_until, tick_ms }
 
 // How long all the cups take to come down or to rise, and how long they rest before the shuffle.
 const lift_ticks = 20
 const settle_ms = 600
 
-// A headline has room to name this many keys.
+// How much a headline has room for.
 const most_named_keys = 2
+const most_named_moves = 2
+const most_answers = 5
 
 const raised = Point { x: 0, y: -lift_height }
 const lowered = Point { x: 0, y: 0 }
@@ -47,6 +49,21 @@ pub fn puzzle_svg(puzzle: Puzzle, pause_seconds: Int) -> Text {
   art.document("Follow the Hidden Key", art.solid_cup, round.stage, on_table, captions)
 }
 
+// The shuffle has the same timing as the puzzle's, but there's no pause for guesses.
+pub fn xray_svg(puzzle: Puzzle) -> Text {
+  round = puzzle.round
+  schedule = Schedule(round, settle_ms)
+  on_table = art.mats(round.stage)
+    + keys_throughout(round, schedule)
+    + cups(round.stage, round.beats, schedule)
+
+  captions = shown_until(schedule.shuffle, art.headline("X-ray replay"))
+    + commentary(round, schedule)
+    + shown_from(schedule.rest, art.headline(answer(round)))
+    + art.footnote("X-ray replay · {label(puzzle)}")
+  art.document("Follow the Hidden Key: X-ray", art.glass_cup, round.stage, on_table, captions)
+}
+
 // This isn't told where the keys are, so a cup can't look any different for hiding one.
 //
 // Each drawing of a cup belongs to a place, and is back there the instant that a beat ends. That
@@ -73,9 +90,9 @@ fn glimpses_of_keys(round: Round, schedule: Schedule) -> Text {
   var drawing = shown_until(schedule.covered, keys_at(round.stage, round.start()))
   var now = schedule.shuffle
   for n, beat in round.beats {
-    if beat.handoff() is some((from, to)) {
+    if beat.handoff() is some((from, _)) {
       key = round.hidings[n].find(from) else panic("a handoff has a key")
-      slide = follow(slide_track(spots[from], spots[to], beat.ticks), now, :stay)
+      slide = follow(key_track(beat, from), now, :stay)
       drawing.add(shown_for(now, beat.ticks * tick_ms, placed(spots[from], art.key(key) + slide)))
     }
 
@@ -83,6 +100,54 @@ fn glimpses_of_keys(round: Round, schedule: Schedule) -> Text {
   }
 
   drawing + shown_from(schedule.reveal, keys_at(round.stage, round.answer()))
+}
+
+fn keys_throughout(round: Round, schedule: Schedule) -> Text {
+  var trails = "", drawing = ""
+  for key, start in round.start() {
+    var moving_key = art.key(key), now = schedule.shuffle
+    for n, beat in round.beats {
+      place = round.hidings[n][key]
+      if beat.involves(place) {
+        track = key_track(beat, place)
+        moving_key.add(follow(track, now, :stay))
+        trails.add(shown_for(now, beat.ticks * tick_ms, art.trail(key, track)))
+      }
+
+      now += beat.ticks * tick_ms
+    }
+
+    drawing.add(placed(round.stage.spots[start], moving_key))
+  }
+
+  trails + drawing
+}
+
+// The track of the key that starts the beat at `place`.
+fn key_track(beat: Beat, place: Place) -> Track {
+  if beat.handoff() is some((from, to)) and place == from {
+    slide_track(beat.stage.spots[from], beat.stage.spots[to], beat.ticks)
+  } else {
+    beat.tracks[place]
+  }
+}
+
+// Names the moves that involve a key, as they happen.
+fn commentary(round: Round, schedule: Schedule) -> Text {
+  var captions = "", now = schedule.shuffle
+  for n, beat in round.beats {
+    moves = beat.moves.filter(move => round.hidings[n].any(place => move.involves(place)))
+    words = match moves.size {
+      0 => "only decoys move"
+      count if count <= most_named_moves => moves.map(move => move.description()).join(" · ")
+      else => "{moves.size} moves with keys"
+    }
+
+    captions.add(shown_for(now, beat.ticks * tick_ms, art.headline(words)))
+    now += beat.ticks * tick_ms
+  }
+
+  captions
 }
 
 fn keys_at(stage: Stage, hiding: [Int]) -> Text {
@@ -104,7 +169,7 @@ fn question(round: Round) -> Text {
 fn answer(round: Round) -> Text {
   hiding = round.answer()
   if hiding.size == 1 { return "The key is under cup {hiding[0] + 1}" }
-  if hiding.size > 5 { return "Here they are!" }
+  if hiding.size > most_answers { return "Here they are!" }
   List.filled_by(hiding.size, key => "{keys.letter(key)}: cup {hiding[key] + 1}").join(" · ")
 }
 

@@ -34,3 +34,19 @@ test "a key is drawn at the start, at the end and when it's handed off" {
   expect picture.contains("Follow the gold key A and the blue key B")
   expect picture.contains("A: cup 3 · B: cup 2")
 }
+
+test "the X-ray's cups move just as the puzzle's do" {
+  puzzle = puzzle_of([0, 4], [:swap(0, 1), :handoff(4, 2), :turn(1, 2, 4)])
+  in_puzzle =
+    puzzle_svg(puzzle, 10).lines().filter(line => line.contains("fill='remove'")).join("\n")
+  in_xray = xray_svg(puzzle).lines().filter(line => line.contains("fill='remove'")).join("\n")
+  expect in_puzzle.lines().size == 7 and in_xray == in_puzzle
+}
+
+test "the X-ray names each move that involves a key" {
+  picture = xray_svg(puzzle_of([0], [:swap(0, 1), :swap(2, 4), :feint(1, 3)]))
+  expect picture.contains(shown_for(4100, 1000, art.headline("swap 1 and 2")))
+  expect picture.contains(shown_for(5100, 1000, art.headline("only decoys move")))
+  expect picture.contains(shown_for(6100, 1000, art.headline("feint 2 and 4")))
+  expect picture.contains(shown_from(7100, art.headline("The key is under cup 2")))
+}
