@@ -1,0 +1,190 @@
+#!/usr/bin/env python3
+"""Plays the saved pictures at 60 frames a second, and watches them as a perfect guest would.
+
+The guest knows nothing of the program's moves. It follows each cup by taking the nearest one in the
+next frame, remembers where it last saw each key, and has to arrive at the printed answer.
+"""
+import math
+import os
+import re
+import subprocess
+import xml.etree.ElementTree as xml
+from collections import namedtuple
+
+FRAME_MS = 1000 / 60
+PAUSE_SECONDS = 2
+
+Frame = namedtuple("Frame", "cups keys texts")
+Animation = namedtuple("Animation", "begin end holds values")
+
+
+def tag(element):
+    return element.tag.split("}")[1]
+
+
+def numbers(text):
+    return [float(number) for number in re.findall(r"-?[\d.]+", text)]
+
+
+def read_animation(element):
+    begin = numbers(element.get("begin"))[0]
+    end = begin + numbers(element.get("dur"))[0] if element.get("dur") else math.inf
+    if tag(element) == "set":
+        return Animation(begin, end, False, element.get("to"))
+    points = [complex(*numbers(value)) for value in element.get("values").split(";")]
+    return Animation(begin, end, element.get("fill") == "freeze", points)
+
+
+def point_at(animation, time):
+    if time >= animation.end:
+        return animation.values[-1]
+    share = (time - animation.begin) / (animation.end - animation.begin)
+    index, part = divmod(share * (len(animation.values) - 1), 1)
+    before, after = animation.values[int(index):int(index) + 2]
+    return before + (after - before) * part
+
+
+class Node:
+    """An element of a picture. Points are complex numbers, in the coordinates of the table."""
+
+    def __init__(self, element):
+        self.element = element
+        moved = re.fullmatch(r"translate\([^)]*\)", element.get("transform", ""))
+        self.offset = complex(*numbers(moved[0])) if moved else 0
+        self.sets = [read_animation(e) for e in element if tag(e) == "set"]
+        self.motions = [read_animation(e) for e in element if tag(e) == "animateTransform"]
+        self.children = [Node(e) for e in element if tag(e) in ("g", "use", "text")]
+
+    def draw(self, time, origin, frame):
+        element = self.element
+        visibility = element.get("visibility")
+        for change in self.sets:
+            if change.begin <= time < change.end:
+                visibility = change.values
+        if visibility == "hidden":
+            return
+
+        active = [m for m in self.motions if m.begin <= time and (time < m.end or m.holds)]
+        latest = max(active, key=lambda motion: motion.begin, default=None)
+        at = origin + (point_at(latest, time) if latest else self.offset)
+        if tag(element) == "use":
+            assert element.attrib == {"href": "#cup"}, "the cups aren't identical"
+            frame.cups.append(at)
+        elif element.get("class") == "key":
+            letter = "".join(element.itertext())
+            assert letter not in frame.keys, f"key {letter} is drawn twice"
+            frame.keys[letter] = at
+        elif tag(element) == "text":
+            frame.texts[element.text] = at
+        else:
+            for child in self.children:
+                child.draw(time, at, frame)
+
+    def frame(self, time):
+        frame = Frame([], {}, {})
+        self.draw(time, 0, frame)
+        return frame
+
+
+def cup_radius(root):
+    """How far the drawing of a cup reaches from its center. Its arcs are all half ellipses."""
+    cup = next(element for element in root.iter() if element.get("id") == "cup")
+    points, ellipses = [], []
+    for shape in cup.iter():
+        if tag(shape) == "ellipse":
+            ellipses.append((1j * float(shape.get("cy")), float(shape.get("rx")), float(shape.get("ry"))))
+        for command, arguments in re.findall(r"([A-Ya-z])([^A-Za-z]*)", shape.get("d", "")):
+            assert command in "MLA"
+            values = numbers(arguments)
+            points.append(complex(*values[-2:]))
+            if command == "A":
+                ellipses.append(((points[-2] + points[-1]) / 2, values[0], values[1]))
+    for center, rx, ry in ellipses:
+        points += [center + complex(rx * math.cos(n / 50), ry * math.sin(n / 50)) for n in range(315)]
+    return max(map(abs, points))
+
+
+def nearest(points, to):
+    return min(points, key=lambda point: abs(point - to))
+
+
+def is_under(key, cup):
+    """Whether the cup is on the key, or lifted straight up from it."""
+    return abs(key.real - cup.real) < 0.01 and -0.01 < key.imag - cup.imag < 60
+
+
+def cup_over(key, cups):
+    [index] = [index for index, cup in enumerate(cups) if is_under(key, cup)]
+    return index
+
+
+def watch(cup_count, key_count, seconds, difficulty, seed):
+    """Returns how many handoffs the round had."""
+    options = f"-c {cup_count} -k {key_count} -l {seconds} -d {difficulty} -s {seed} -p {PAUSE_SECONDS}"
+    print(options)
+    printed = subprocess.check_output([os.environ["PROGRAM"], "--answer", *options.split()], text=True)
+    answer = dict(re.findall(r"key (\w+) ends under cup (\d+)", printed))
+    puzzle, xray = (Node(xml.parse(name).getroot()) for name in ("puzzle.svg", "xray.svg"))
+    diameter = 2 * cup_radius(puzzle.element)
+
+    last = puzzle.frame(0)
+    cups = last.cups
+    holders = {letter: cup_over(at, cups) for letter, at in last.keys.items()}
+    assert len(cups) == cup_count and len(holders) == key_count == len(answer)
+
+    covered_at, asked_at, passing_frames = None, None, 0
+    for count in range(1, round((seconds + key_count + PAUSE_SECONDS + 6) * 60)):
+        time = count * FRAME_MS
+        frame = puzzle.frame(time)
+        followed = [nearest(frame.cups, cup) for cup in cups]
+        assert len(set(followed)) == len(frame.cups) == cup_count, f"a cup is lost at {time}"
+        assert all(abs(a - b) < diameter / 2 for a, b in zip(cups, followed)), f"a jump at {time}"
+        cups = followed
+        assert all(abs(a - b) >= diameter for i, a in enumerate(cups) for b in cups[:i]), time
+
+        for letter, holder in holders.items():
+            at, was_at = frame.keys.get(letter), last.keys.get(letter)
+            if at is not None and was_at is None:
+                assert is_under(at, cups[holder]), f"key {letter} appears elsewhere at {time}"
+            elif at is not None:
+                assert abs(at - was_at) < diameter / 2, f"key {letter} jumps at {time}"
+                passing_frames += all(abs(at - cup) > diameter * 0.8 for cup in cups)
+            elif was_at is not None:
+                cover = nearest(cups, was_at)
+                assert abs(cover - was_at) < 5, f"key {letter} vanishes in the open at {time}"
+                holders[letter] = cups.index(cover)
+        assert len(set(holders.values())) == key_count, f"two keys share a cup at {time}"
+
+        if covered_at is None and not frame.keys:
+            covered_at = time
+        if any(text.startswith("Which cup") for text in frame.texts):
+            asked_at = asked_at or time
+            assert not frame.keys, "a key shows while guests are guessing"
+            assert all(cups[holders[key]] == frame.texts[cup] for key, cup in answer.items())
+        elif asked_at is None:
+            replay = xray.frame(time)
+            assert replay.cups == frame.cups, f"the X-ray's cups differ at {time}"
+            for letter, holder in holders.items():
+                expected = frame.keys.get(letter, cups[holder])
+                assert abs(replay.keys[letter] - expected) < 0.01, f"the X-ray's key differs at {time}"
+        else:
+            assert time - asked_at > PAUSE_SECONDS * 1000 - 2 * FRAME_MS, "the pause is too short"
+        last = frame
+
+    assert abs(asked_at - covered_at - 600 - seconds * 1000) < 2 * FRAME_MS, "the wrong length"
+    for end in (last, xray.frame(time)):
+        assert end.keys == {key: end.texts[cup] for key, cup in answer.items()}
+        assert all(cup.imag < key.imag - 50 for key in end.keys.values() for cup in end.cups if is_under(key, cup))
+
+    # Each handoff's key is well clear of every cup for at least a tenth of a second.
+    handoffs = printed.count("hand off")
+    assert passing_frames >= 6 * handoffs and (passing_frames > 0) == (handoffs > 0)
+    return handoffs
+
+
+handoffs = 0
+for difficulty in range(1, 11):
+    handoffs += watch(2 + difficulty % 7, 1 + difficulty % 2, 10, difficulty, seed=difficulty)
+for cup_count, key_count in [(2, 1), (2, 2), (3, 1), (3, 3), (5, 4), (12, 3), (30, 27)]:
+    handoffs += watch(cup_count, key_count, 6, 10, seed=cup_count)
+assert handoffs >= 10
