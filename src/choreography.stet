@@ -33,13 +33,28 @@ fn Manner.new(intensity: F64) -> Manner {
   }
 }
 
+// What has been shuffled lately, which the next beat tries to differ from.
+data History {
+  last_moved: List<Int>,           // for each place, when its last move ended
+  last_groups: List<List<Place>>,  // the places of each move in the last beat, sorted
+}
+
+fn History.record(edit self, beat: Beat, now: Int) {
+  @last_groups = beat.moves.map(move => move.places().sorted())
+  for group in @last_groups {
+    for place in group { @last_moved[place] = now }
+  }
+}
+
+fn History.is_repeat(self, move: Move) -> Bool { @last_groups.has(move.places().sorted()) }
+
 // Returns none if the intensity is so high that no move can be followed.
 pub fn draft(stage: Stage, keys: Size, ticks: Int, intensity: F64, edit rng: Rng) -> Round? {
   require keys <= stage.cups(), ticks >= 1
 
   manner = Manner(intensity)
   var round = Round(stage, rng.sample(stage.places(), keys))
-  var last_moved = List.filled(stage.cups(), 0)  // for each place, when its last move ended
+  var history = History { last_moved: List.filled(stage.cups(), 0), last_groups: [] }
   var now = 0, shuffles_to_handoff = rng.between(2, 4)
   while now < ticks {
     length = beat_length(ticks - now, manner.pace, edit rng)
@@ -50,12 +65,9 @@ pub fn draft(stage: Stage, keys: Size, ticks: Int, intensity: F64, edit rng: Rng
       now += handoff_length
       shuffles_to_handoff = rng.between(5, 9)
     } else {
-      beat = try shuffle_beat(stage, length, manner, last_moved, edit rng)
+      beat = try shuffle_beat(stage, length, manner, history, edit rng)
       now += length
-      for place, edit time in last_moved {
-        if beat.involves(place) { time = now }
-      }
-
+      history.record(beat, now)
       round.add(beat)
       shuffles_to_handoff -= 1
     }
@@ -76,19 +88,26 @@ fn shuffle_beat(
   stage: Stage,
   ticks: Int,
   manner: Manner,
-  last_moved: [Int],
+  history: History,
   edit rng: Rng,
 ) -> Beat? {
   // Cups that have rested longest go first, which keeps every key in play.
   var leaders = stage.places()
   rng.shuffle(edit leaders)
-  leaders.sort_by(place => last_moved[place])
+  leaders.sort_by(place => history.last_moved[place])
 
   cups_per_move = 2.3
   wanted = (F64(stage.cups()) * manner.busy_share / cups_per_move + rng.float()).floor()
   var beat = Beat(stage, ticks)
   for leader in leaders {
-    move = propose_move(beat, leader, manner, edit rng) else continue
+    proposals = List
+      .filled_by(4, _ => propose_move(beat, leader, manner, edit rng))
+      .filter_map(proposal => proposal)
+    fresh = proposals.filter(proposal => not history.is_repeat(proposal))
+
+    // With few cups there may be no way to avoid a repeat, and the beat can't be left empty.
+    if fresh.is_empty() and not beat.moves.is_empty() { continue }
+    move = fresh.first() else proposals.first() else continue
     is_added = beat.add(move, Style { gap: manner.gap, is_clockwise: rng.chance(0.5) })
     if is_added and F64(beat.moves.size) >= wanted { break }
   }

@@ -51,3 +51,14 @@ test "an impossible intensity gives no draft" {
   var rng = random.new(1)
   expect draft(Stage(3), 1, 400, 20.0, edit rng) is none
 }
+
+test "the same cups seldom move together twice running" {
+  beats = drafted(5, 2, 4000, 9, each(0..3)).beats
+  var repeats = 0
+  for n in 1..beats.size {
+    earlier = beats[n - 1].moves.map(move => move.places().sorted())
+    repeats += beats[n].moves.count(move => earlier.has(move.places().sorted()))
+  }
+
+  expect repeats * 8 < beats.sum(beat => beat.moves.size)
+}
