@@ -22,9 +22,9 @@ data Manner {
 
 fn Manner.new(intensity: F64) -> Manner {
   // The pace follows the intensity beyond 1 to 10, so that the composer can correct its aim at
-  // either end. The rest can't: a wider gap would only bring cups nearer to those standing by.
+  // either end. The gap stops sooner: any wider would bring cups nearer to those standing by.
   heat = (intensity - 1.0) / 9.0
-  bounded = heat.clamp(0.0, 1.0)
+  bounded = heat.clamp(-0.1, 1.0)
   Manner {
     pace: 58.0 * 0.25.pow(heat),
     gap: 147.0 - 39.0 * bounded,

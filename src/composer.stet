@@ -17,7 +17,7 @@ pub data Request { cups: Int, keys: Int, seconds: Int, difficulty: Difficulty }
 
 pub data Puzzle { round: Round, score: Score, seed: Int }
 
-// There isn't time to move every key at this difficulty.
+// No draft both scored the difficulty and moved every key, as happens when few beats fit.
 pub type TooShort {}
 
 pub fn compose(request: Request, seed: Int) -> Puzzle {

@@ -40,3 +40,10 @@ test "a key that sits still after it was seen is a giveaway" {
   expect not has_no_giveaway(round_of(4, [0], [:swap(0, 1), :handoff(1, 3), :swap(0, 1)]))
   expect has_no_giveaway(round_of(4, [0], [:handoff(0, 1), :swap(0, 1)]))
 }
+
+// So few beats fit that one more or less changes the speed by a whole level. Two cups for seven
+// seconds once fell between the two.
+test "a short, easy round with few cups can be made" {
+  request = Request { cups: each(2, 3), keys: 1, seconds: each(6..10), difficulty: each(1, 2) }
+  expect compose(request, 1).round.ticks() == request.seconds * 40
+}

@@ -1,6 +1,6 @@
 import cli
 import io
-import ./composer { Difficulty, Request, compose }
+import ./composer { Difficulty, Request, TooShort, compose }
 import ./pictures
 import ./report
 
@@ -47,10 +47,10 @@ fn main() -> u8 {
     difficulty: options.difficulty,
   }
 
-  puzzle = compose(request, options.seed else Random.below(1_000_000)) catch _ {
+  puzzle = compose(request, options.seed else Random.below(1_000_000)) catch TooShort(_) {
     return io.report(
       1,
-      "hidden-key: that's too short to move every key at this difficulty, so try a greater --length",
+      "hidden-key: found no fair round of that difficulty in so short a time, so try a greater --length",
     )
   }
 

@@ -48,7 +48,7 @@ test "a round that can't be made is refused" with scenarios {
   with_tool(() => {
     expect run_command("-c 9 -k 9 -l 1 -d 1") == CommandResult {
       exit_code: 1,
-      stderr: "hidden-key: that's too short to move every key at this difficulty, so try a greater --length\n",
+      stderr: "hidden-key: found no fair round of that difficulty in so short a time, so try a greater --length\n",
     }
 
     expect read_file("puzzle.svg") is none
