@@ -12,6 +12,10 @@ const shortest_handoff = 32
 // A handoff shows where its key is, so a late one would give the answer away.
 const handoff_deadline_percent = 60
 
+// Any narrower and fast cups might touch. Any wider and they'd be nearer to those standing by.
+const narrowest_gap = 108.0
+const widest_gap = 151.0
+
 // How to shuffle, at an intensity that's on the same scale as difficulty.
 data Manner {
   pace: F64,         // ticks in a beat
@@ -20,16 +24,17 @@ data Manner {
   feint_share: F64,  // of the moves
 }
 
-fn Manner.new(intensity: F64) -> Manner {
-  // The pace follows the intensity beyond 1 to 10, so that the composer can correct its aim at
-  // either end. The gap stops sooner: any wider would bring cups nearer to those standing by.
+fn Manner.new(intensity: F64, edit rng: Rng) -> Manner {
   heat = (intensity - 1.0) / 9.0
-  bounded = heat.clamp(-0.1, 1.0)
+
+  // A short round has only a few possible speeds, so the gap has to vary by itself for every score
+  // to be within reach.
+  gap = 147.0 - 39.0 * heat + F64(rng.between(-4, 4))
   Manner {
-    pace: 58.0 * 0.25.pow(heat),
-    gap: 147.0 - 39.0 * bounded,
-    busy_share: 0.3 + 0.6 * bounded,
-    feint_share: 0.12 + 0.15 * bounded,
+    pace: 63.0 * 0.25.pow(heat),
+    gap: gap.clamp(narrowest_gap, widest_gap),
+    busy_share: 0.3 + 0.6 * heat,
+    feint_share: 0.12 + 0.15 * heat,
   }
 }
 
@@ -52,7 +57,7 @@ fn History.is_repeat(self, move: Move) -> Bool { @last_groups.has(move.places().
 pub fn draft(stage: Stage, keys: Size, ticks: Int, intensity: F64, edit rng: Rng) -> Round? {
   require keys <= stage.cups(), ticks >= 1
 
-  manner = Manner(intensity)
+  manner = Manner(intensity, edit rng)
   var round = Round(stage, rng.sample(stage.places(), keys))
   var history = History { last_moved: List.filled(stage.cups(), 0), last_groups: [] }
   var now = 0, shuffles_to_handoff = rng.between(2, 4)

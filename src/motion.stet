@@ -1,5 +1,5 @@
 // How each move looks: the tracks of its cups, and of a key that's handed off.
-import math { pi }
+import math { pi, tau }
 import ./geometry { Point, Track }
 import ./moves { Move }
 import ./stage { Place, Stage, spacing }
@@ -16,8 +16,8 @@ pub type Ticks = Int where it >= 1
 
 // The choices that change how a move looks, but not what it does.
 pub data Style {
-  gap: F64,            // how near each other the cups' centers come
-  is_clockwise: Bool,  // for a swap or a feint, since a turn's places set its direction
+  gap: F64,  // how near each other the cups' centers come
+  is_clockwise: Bool,
 }
 
 // The track of the cup that starts at `place`, which is one of the move's.
@@ -37,8 +37,8 @@ pub fn cup_track(stage: Stage, move: Move, style: Style, ticks: Ticks, place: Pl
       // It follows a swap's curve to the halfway point, so that the track doesn't give it away.
       :feint(_, _) => swirl(start, center, half_turn, style.gap, 2.0 * progress * (1.0 - progress))
       :turn(a, b, c) => {
-        third = third_turn(stage.spots[a], stage.spots[b], stage.spots[c])
-        swirl(start, center, third, style.gap, progress)
+        sweep = turn_angle(stage.spots[a], stage.spots[b], stage.spots[c], style.is_clockwise)
+        swirl(start, center, sweep, style.gap, progress)
       }
       :handoff(_, _) => {
         height = F64(lift_height) * ease(min(1.0, min(time, 1.0 - time) / lifting_share))
@@ -82,10 +82,12 @@ fn swirl(start: Point, center: (F64, F64), sweep: F64, gap: F64, progress: F64) 
   }
 }
 
-// The angle that takes a to b around the middle of the triangle.
-fn third_turn(a: Point, b: Point, c: Point) -> F64 {
-  is_clockwise = (b.x - a.x) * (c.y - a.y) > (b.y - a.y) * (c.x - a.x)
-  if is_clockwise { 2.0 * pi / 3.0 } else { -2.0 * pi / 3.0 }
+// The angle that takes a to b around the middle of the triangle. In one direction that's a third
+// of a circle, and in the other it's two thirds.
+fn turn_angle(a: Point, b: Point, c: Point, is_clockwise: Bool) -> F64 {
+  are_in_clockwise_order = (b.x - a.x) * (c.y - a.y) > (b.y - a.y) * (c.x - a.x)
+  clockwise_angle = if are_in_clockwise_order { tau / 3.0 } else { 2.0 * tau / 3.0 }
+  if is_clockwise { clockwise_angle } else { clockwise_angle - tau }
 }
 
 fn middle(points: [Point]) -> (F64, F64) {

@@ -35,3 +35,12 @@ test "a key slides only while both cups are fully raised" {
     if 0 < key.x < spacing { expect cup[tick].y == -lift_height }
   }
 }
+
+test "a turn goes the short way or circles the long way, past the third place" {
+  stage = Stage.new(3)
+  short_way = cup_track(stage, :turn(0, 1, 2), tight, 20, 0)
+  long_way = cup_track(stage, :turn(0, 1, 2), Style { ..tight, is_clockwise: false }, 20, 0)
+  expect short_way[10] == Point { x: 130, y: 13 }
+  expect long_way[10] == Point { x: 130, y: 137 }
+  expect is_smooth(long_way)
+}
