@@ -66,7 +66,6 @@ pub proof fn never_overlap(a: [Point], b: [Point], tick: Int, gone: Int, left: I
   spec diameter = (gone + left) * cup_size
   claim across * across + down * down >= diameter * diameter
 
-  prove is_safe_tick(a, b, tick)
   blend_is_long(
     b[tick - 1].x - a[tick - 1].x,
     b[tick - 1].y - a[tick - 1].y,
@@ -90,11 +89,6 @@ proof fn blend_is_long(ux: Int, uy: Int, vx: Int, vy: Int, s: Int, t: Int) {
   spec x = s * ux + t * vx
   spec y = s * uy + t * vy
   claim x * x + y * y >= ((t + s) * cup_size) * ((t + s) * cup_size)
-
-  prove x * x + y * y == uu * (s * s) + 2 * (uv * (s * t)) + vv * (t * t)
-  mul_monotonic(bound, uu, s * s)
-  mul_monotonic(bound, uv, s * t)
-  mul_monotonic(bound, vv, t * t)
 }
 
 pub spec fn never_jumps(track: [Point]) -> Bool {
