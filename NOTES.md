@@ -15,3 +15,17 @@
 4. A cup looks the same whether or not it hides a key.
 5. The round is as long and as hard as I asked for, or I'm told that it can't be made.
 6. The X-ray replays the same round as the puzzle beside it.
+
+## Other rules
+- Cups stand in staggered rows, and move only with their neighbors. A cup's number is that of the
+  place where it's standing, in reading order.
+- Swaps, turns and feints are chosen without looking at the keys, so some move only decoys. Harder
+  rounds have more feints, and more moves at once.
+- A handoff goes to an empty cup, so there are none if every cup has a key. It lasts at least 0.8
+  seconds, and ends within the first 60% of the shuffle, since it shows where its key is. A very short
+  round may have none.
+- Two cups can't make a three-way turn, so they only swap, feint and hand off.
+- The keys are shown for 2.5 seconds at the start, and half a second more for each key.
+- Keys are lettered from A. Their colors repeat after seven.
+- The last headline lists the answer for up to five keys. With more, the lifted cups show it.
+- If saving fails partway, the folder may be left with a puzzle and no X-ray.
