@@ -40,12 +40,13 @@ option, and with 3 if it can't write.
 ## How sure it is
 
 **Proved,** for the round that the pictures are drawn from:
-- Between moves, every key has a cup to itself, and no key is lost or added.
+- No move loses a key, adds one or leaves two under one cup.
 - A key ends each move where its cup came to rest, or where it was handed off to. The cups end where
   the listed moves say, so the answer follows from either.
-- A handoff always carries a key, and no other move happens during it.
+- No other move happens during a handoff.
 
 **Checked on every run,** with a proof that no round can skip the checks:
+- The keys start under different cups, and each handoff takes a key to an empty cup.
 - During the shuffle, the circles around the cups never overlap, and no cup covers half its size in
   a fortieth of a second. Cups are checked 40 times a second, and it's proved that cups which pass
   don't overlap in between.
