@@ -5,85 +5,12 @@ The guest knows nothing of the program's moves. It follows each cup by taking th
 next frame, remembers where it last saw each key, and has to arrive at the printed answer.
 """
 import math
-import os
 import re
-import subprocess
-import xml.etree.ElementTree as xml
-from collections import namedtuple
+
+from host import PAUSE_SECONDS, Request, make_round
+from player import load, numbers, tag
 
 FRAME_MS = 1000 / 60
-PAUSE_SECONDS = 2
-
-Frame = namedtuple("Frame", "cups keys texts")
-Animation = namedtuple("Animation", "begin end holds values")
-
-
-def tag(element):
-    return element.tag.split("}")[1]
-
-
-def numbers(text):
-    return [float(number) for number in re.findall(r"-?[\d.]+", text)]
-
-
-def read_animation(element):
-    begin = numbers(element.get("begin"))[0]
-    end = begin + numbers(element.get("dur"))[0] if element.get("dur") else math.inf
-    if tag(element) == "set":
-        return Animation(begin, end, False, element.get("to"))
-    points = [complex(*numbers(value)) for value in element.get("values").split(";")]
-    return Animation(begin, end, element.get("fill") == "freeze", points)
-
-
-def point_at(animation, time):
-    if time >= animation.end:
-        return animation.values[-1]
-    share = (time - animation.begin) / (animation.end - animation.begin)
-    index, part = divmod(share * (len(animation.values) - 1), 1)
-    before, after = animation.values[int(index):int(index) + 2]
-    return before + (after - before) * part
-
-
-class Node:
-    """An element of a picture. Points are complex numbers, in the coordinates of the table."""
-
-    def __init__(self, element):
-        self.element = element
-        moved = re.fullmatch(r"translate\([^)]*\)", element.get("transform", ""))
-        self.offset = complex(*numbers(moved[0])) if moved else 0
-        self.sets = [read_animation(e) for e in element if tag(e) == "set"]
-        self.motions = [read_animation(e) for e in element if tag(e) == "animateTransform"]
-        self.children = [Node(e) for e in element if tag(e) in ("g", "use", "text")]
-
-    def draw(self, time, origin, frame):
-        element = self.element
-        visibility = element.get("visibility")
-        for change in self.sets:
-            if change.begin <= time < change.end:
-                visibility = change.values
-        if visibility == "hidden":
-            return
-
-        active = [m for m in self.motions if m.begin <= time and (time < m.end or m.holds)]
-        latest = max(active, key=lambda motion: motion.begin, default=None)
-        at = origin + (point_at(latest, time) if latest else self.offset)
-        if tag(element) == "use":
-            assert element.attrib == {"href": "#cup"}, "the cups aren't identical"
-            frame.cups.append(at)
-        elif element.get("class") == "key":
-            letter = "".join(element.itertext())
-            assert letter not in frame.keys, f"key {letter} is drawn twice"
-            frame.keys[letter] = at
-        elif tag(element) == "text":
-            frame.texts[element.text] = at
-        else:
-            for child in self.children:
-                child.draw(time, at, frame)
-
-    def frame(self, time):
-        frame = Frame([], {}, {})
-        self.draw(time, 0, frame)
-        return frame
 
 
 def cup_radius(root):
@@ -120,11 +47,8 @@ def cup_over(key, cups):
 
 def watch(cup_count, key_count, seconds, difficulty, seed):
     """Returns how many handoffs the round had."""
-    options = f"-c {cup_count} -k {key_count} -l {seconds} -d {difficulty} -s {seed} -p {PAUSE_SECONDS}"
-    print(options)
-    printed = subprocess.check_output([os.environ["PROGRAM"], "--answer", *options.split()], text=True)
-    answer = dict(re.findall(r"key (\w+) ends under cup (\d+)", printed))
-    puzzle, xray = (Node(xml.parse(name).getroot()) for name in ("puzzle.svg", "xray.svg"))
+    printed, answer = make_round(Request(cup_count, key_count, seconds, difficulty, seed))
+    puzzle, xray = load("puzzle.svg"), load("xray.svg")
     diameter = 2 * cup_radius(puzzle.element)
 
     last = puzzle.frame(0)

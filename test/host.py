@@ -1,0 +1,20 @@
+"""Runs the built program, $PROGRAM, as a host would."""
+import os
+import re
+import subprocess
+from collections import namedtuple
+
+PAUSE_SECONDS = 2
+
+Request = namedtuple("Request", "cups keys seconds difficulty seed")
+
+# `answer` has the number of each key's cup, by the key's letter.
+Sheet = namedtuple("Sheet", "text answer")
+
+
+def make_round(request):
+    """Saves puzzle.svg and xray.svg in this folder, and returns what was printed."""
+    options = "-c {} -k {} -l {} -d {} -s {} -p {}".format(*request, PAUSE_SECONDS)
+    print(options, flush=True)
+    text = subprocess.check_output([os.environ["PROGRAM"], "--answer", *options.split()], text=True)
+    return Sheet(text, answer=dict(re.findall(r"key (\w+) ends under cup (\d+)", text)))
