@@ -1,0 +1,31 @@
+#!/usr/bin/env python3
+"""Checks that Chromium plays the saved pictures as player.py does.
+
+guest.py sees only what player.py shows it, so its findings depend on this.
+"""
+from browser import chromium
+from host import PAUSE_SECONDS, Request, make_round
+from player import load
+
+
+def compare(browser, path, seconds):
+    # Every change is at a whole millisecond, where the browser's rounding could go either way.
+    times = [time + 0.5 for time in range(0, seconds * 1000, 37)]
+    picture = load(path)
+    browser.open(path)
+    for time, seen in zip(times, browser.frames(times), strict=True):
+        frame, moment = picture.frame(time), f"in {path} at {time}"
+        assert seen["texts"] == list(frame.texts), f"the words differ {moment}"
+        assert [letter for letter, _ in seen["keys"]] == list(frame.keys), f"the keys differ {moment}"
+        points = seen["cups"] + [point for _, point in seen["keys"]]
+        for point, expected in zip(points, frame.cups + list(frame.keys.values()), strict=True):
+            assert abs(complex(*point) - expected) < 0.1, f"{point} isn't at {expected} {moment}"
+
+
+handoffs = 0
+with chromium() as browser:
+    for request in [Request(2, 1, 10, 1, seed=1), Request(5, 2, 10, 5, seed=2), Request(12, 7, 10, 10, seed=3)]:
+        handoffs += make_round(request).text.count("hand off")
+        for path in ("puzzle.svg", "xray.svg"):
+            compare(browser, path, request.seconds + request.keys + PAUSE_SECONDS + 6)
+assert handoffs > 0
