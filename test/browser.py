@@ -9,6 +9,7 @@ import shutil
 import subprocess
 import sys
 import tempfile
+from collections import namedtuple
 
 WIDTH, HEIGHT = 1280, 720
 PATIENCE_SECONDS = 120
@@ -38,6 +39,41 @@ FRAMES = """times => {
     }
   })
 }"""
+
+BOXES = """(times, selector) => times.map(time => {
+  document.documentElement.setCurrentTime(time / 1000)
+  return [...document.querySelectorAll(selector)]
+    .filter(element => getComputedStyle(element).visibility == 'visible')
+    .map(element => {
+      const { left, top, right, bottom } = element.getBoundingClientRect()
+      return [element.textContent, left, top, right, bottom]
+    })
+})"""
+
+SET_DISPLAY = """(selector, display) => {
+  for (const element of document.querySelectorAll(selector)) element.style.display = display
+}"""
+
+CROP = """async (png, boxes) => {
+  const image = await createImageBitmap(await (await fetch('data:image/png;base64,' + png)).blob())
+  const canvas = new OffscreenCanvas(image.width, image.height).getContext('2d')
+  canvas.drawImage(image, 0, 0)
+  return boxes.map(([_, ...edges]) => {
+    const [left, top, right, bottom] = edges.map(Math.round)
+    return canvas.getImageData(left, top, right - left, bottom - top).data.join()
+  })
+}"""
+
+
+class Box(namedtuple("Box", "text left top right bottom")):
+    """The words in an element, and the part of the screen that it takes up."""
+
+    def is_inside(self, other):
+        return (other.left <= self.left and self.right <= other.right
+                and other.top <= self.top and self.bottom <= other.bottom)
+
+
+SCREEN = Box("", 0, 0, WIDTH, HEIGHT)
 
 
 class Browser:
@@ -92,6 +128,23 @@ class Browser:
 
     def frames(self, times):
         return self.call(FRAMES, list(times))
+
+    def boxes(self, times, selector):
+        """For each time, a Box for each element that isn't hidden. It stays paused at the last."""
+        return [[Box(*box) for box in boxes] for boxes in self.call(BOXES, list(times), selector)]
+
+    def pixels(self, boxes):
+        """Takes a screenshot, and returns the red, green and blue of each pixel in each box."""
+        assert all(box.is_inside(SCREEN) for box in boxes), f"one of these is off the screen: {boxes}"
+        png = self.send("Page.captureScreenshot", optimizeForSpeed=True)["data"]
+        crops = (json.loads(f"[{crop}]") for crop in self.call(CROP, png, boxes))
+        return [list(zip(crop[0::4], crop[1::4], crop[2::4])) for crop in crops]
+
+    def pixels_without(self, selector, boxes):
+        self.call(SET_DISPLAY, selector, "none")
+        pixels = self.pixels(boxes)
+        self.call(SET_DISPLAY, selector, "")
+        return pixels
 
 
 @contextlib.contextmanager
