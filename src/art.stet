@@ -6,6 +6,7 @@ import ./svg { placed }
 
 const width = 1280
 const height = 720
+const headline_width = 1240
 
 // The part of the picture that the stage is scaled to fit, and the room that moves need around it.
 const felt_center = Point { x: 640, y: 384 }
@@ -70,8 +71,13 @@ pub fn mats(stage: Stage) -> Text {
   drawing
 }
 
+// A long one is set smaller, to fit. A character averages less than 0.6 of the font's size in
+// width.
 pub fn headline(words: Str) -> Text {
-  "<text x='{width / 2}' y='60' font-size='38' fill='#fff4dc'>{words}</text>"
+  require not words.is_empty()
+
+  size = min(38, headline_width * 10 / (6 * words.char_count()))
+  "<text x='{width / 2}' y='60' font-size='{size}' fill='#fff4dc'>{words}</text>"
 }
 
 pub fn footnote(words: Str) -> Text {

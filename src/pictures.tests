@@ -50,3 +50,10 @@ test "the X-ray names each move that involves a key" {
   expect picture.contains(shown_for(6100, 1000, art.headline("feint 2 and 4")))
   expect picture.contains(shown_from(7100, art.headline("The key is under cup 2")))
 }
+
+test "the headlines count what there's no room to name" {
+  round = round_of(6, [0, 1, 2, 3, 4, 5], [:swap(0, 1)])
+  expect the_keys(round) == "all 6 keys" and answer(round) == "Here they are!"
+  expect answer(round_of(6, [0, 1, 2, 3, 5], [:swap(0, 1)]))
+    == "A: cup 2 · B: cup 1 · C: cup 3 · D: cup 4 · E: cup 6"
+}

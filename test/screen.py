@@ -14,6 +14,7 @@ from host import PAUSE_SECONDS, Request, make_round
 
 TICK_MS = 25
 CUPS, KEYS, LETTERS, NUMBERS = "use", ".key", ".key text", "svg > g[transform] text:not(.key text)"
+CAPTIONS = "svg > text, svg > g:not([transform]) text"
 
 # What people call each range of hues, by where it ends in degrees.
 HUES = [(15, "red"), (38, "orange"), (60, "gold"), (120, "lime"), (180, "green"), (240, "blue"),
@@ -79,6 +80,15 @@ def check_all_is_on_the_table(browser, times):
     assert max(width / (felt.right - felt.left), height / (felt.bottom - felt.top)) > 0.5
 
 
+def check_captions(browser, times):
+    """Each fits on the screen, and none is written over another."""
+    for time, boxes in zip(times, browser.boxes(times, CAPTIONS)):
+        assert all(box.is_inside(SCREEN) for box in boxes), f"one of {boxes} is cut off at {time}"
+        assert all(a.bottom <= b.top for a, b in itertools.pairwise(boxes)), f"{boxes} overlap at {time}"
+    for time in (times[0], times[-1]):
+        check_writing_shows(browser, time, CAPTIONS, 2)
+
+
 def glimpses(times, frames):
     """For each stretch in which keys are drawn: its first and last times, and when they're in the open."""
     def openness(moment):
@@ -94,6 +104,7 @@ def glimpses(times, frames):
 def check_puzzle(browser, request, times, colors):
     browser.open("puzzle.svg")
     check_all_is_on_the_table(browser, times)
+    check_captions(browser, times[::9])
     frames = browser.frames(times)
 
     # The keys are seen at the start, in each handoff and at the end. They come out from under a cup
@@ -107,6 +118,7 @@ def check_puzzle(browser, request, times, colors):
     check_writing_shows(browser, times[0], LETTERS, request.keys)
 
     asked_at = next(time for time, frame in zip(times, frames) if "Which cup" in " ".join(frame["texts"]))
+    check_writing_shows(browser, asked_at, CAPTIONS, 2)
     check_writing_shows(browser, asked_at, NUMBERS, request.cups)
     for time in (asked_at - request.seconds * 700, asked_at - 300, asked_at):
         averages = check_cups_show(browser, time, request.cups)
@@ -117,6 +129,7 @@ def check_puzzle(browser, request, times, colors):
 def check_xray(browser, request, times, colors, end_of_shuffle):
     browser.open("xray.svg")
     check_all_is_on_the_table(browser, times)
+    check_captions(browser, times[::9])
     check_cups_show(browser, end_of_shuffle - 300, request.cups)
     for time in (end_of_shuffle - request.seconds * 700, end_of_shuffle - 300, end_of_shuffle):
         assert check_keys_show(browser, time, colors) == list(colors)
@@ -140,3 +153,9 @@ def check(browser, request):
 with chromium() as browser:
     requests = [Request(2, 1, 10, 1, seed=1), Request(5, 2, 8, 6, seed=2), Request(12, 8, 6, 10, seed=3)]
     assert sum(check(browser, request) for request in requests) >= 2
+
+    # Five answers of three digits each once made a headline that was wider than the picture.
+    assert min(map(int, make_round(Request(400, 5, 6, 10, seed=2)).answer.values())) >= 100
+    for path in ("puzzle.svg", "xray.svg"):
+        browser.open(path)
+        check_captions(browser, range(10, 20_000, 500))
