@@ -6,11 +6,13 @@ next frame, remembers where it last saw each key, and has to arrive at the print
 """
 import math
 import re
+from statistics import fmean
 
 from host import PAUSE_SECONDS, Request, make_round
 from player import load, numbers, tag
 
 FRAME_MS = 1000 / 60
+CUP_SIZE = 100
 
 
 def cup_radius(root):
@@ -45,16 +47,67 @@ def cup_over(key, cups):
     return index
 
 
+def measure(puzzle, xray):
+    """The average speed and clearance, as README.md defines them, of the moves that carry a key."""
+    speeds, clearances = [], []
+    for carrier in xray.descendants():
+        if not any(child.element.get("class") == "key" for child in carrier.children):
+            continue
+        for begin, end, _, points in carrier.motions:
+            if puzzle.frame((begin + end) / 2).keys:
+                continue  # It's a handoff.
+            speeds.append(sum(abs(a - b) for a, b in zip(points, points[1:])) / (end - begin) * 1000)
+            step = (end - begin) / (len(points) - 1)
+            clearances.append(min(
+                sorted(abs(cup - point) for cup in puzzle.frame(begin + index * step).cups)[1]
+                for index, point in enumerate(points)
+            ))
+    return fmean(speeds) / CUP_SIZE, fmean(clearances) / CUP_SIZE - 1
+
+
+def check_score(puzzle, xray, printed, difficulty):
+    speed, clearance = measure(puzzle, xray)
+    speed_level = 1 + 9 * math.log(speed / 2, 4)
+    closeness_level = 1 + 9 * (0.46 - clearance) / 0.38
+    level = (speed_level + closeness_level) / 2
+    assert abs(level - difficulty) <= 0.25, f"the picture's difficulty is {level}"
+
+    # Each printed number is the measured one, rounded.
+    figures = re.findall(r"-?\d+\.\d+", " ".join(printed.splitlines()[1:4]))
+    for figure, measured in zip(figures, (level, speed_level, speed, closeness_level, clearance), strict=True):
+        places = len(figure.partition(".")[2])
+        assert abs(float(figure) - measured) <= 0.5 / 10**places + 1e-9, f"{measured} is printed as {figure}"
+    for picture in (puzzle, xray):
+        assert any(f"difficulty {figures[0]} " in text for text in picture.frame(0).texts)
+
+
+def answer_by_reading(printed):
+    """Follows the keys through the printed list of moves."""
+    places = dict(re.findall(r"key (\w+) starts under cup (\d+)", printed))
+    for name, rest in re.findall(r"(swap|turn|hand off) ([^,\n]+)", printed):
+        cups = re.findall(r"\d+", rest)
+        goes_to = {cups[0]: cups[1]} if name == "hand off" else dict(zip(cups, cups[1:] + cups[:1]))
+        places = {key: goes_to.get(cup, cup) for key, cup in places.items()}
+    return places
+
+
 def watch(cup_count, key_count, seconds, difficulty, seed):
     """Returns how many handoffs the round had."""
     printed, answer = make_round(Request(cup_count, key_count, seconds, difficulty, seed))
     puzzle, xray = load("puzzle.svg"), load("xray.svg")
     diameter = 2 * cup_radius(puzzle.element)
+    assert 0.95 * CUP_SIZE < diameter <= CUP_SIZE
+    assert answer_by_reading(printed) == answer
+    check_score(puzzle, xray, printed, difficulty)
 
     last = puzzle.frame(0)
     cups = last.cups
     holders = {letter: cup_over(at, cups) for letter, at in last.keys.items()}
     assert len(cups) == cup_count and len(holders) == key_count == len(answer)
+
+    # Nothing moves while the keys are being shown, and then the cups take half a second to come down.
+    showing_ms = 2500 + 500 * key_count
+    assert puzzle.frame(showing_ms) == last, "the keys aren't shown for long enough"
 
     covered_at, asked_at, passing_frames = None, None, 0
     for count in range(1, round((seconds + key_count + PAUSE_SECONDS + 6) * 60)):
@@ -95,6 +148,7 @@ def watch(cup_count, key_count, seconds, difficulty, seed):
             assert time - asked_at > PAUSE_SECONDS * 1000 - 2 * FRAME_MS, "the pause is too short"
         last = frame
 
+    assert abs(covered_at - showing_ms - 500) < 2 * FRAME_MS, "the keys are shown for the wrong time"
     assert abs(asked_at - covered_at - 600 - seconds * 1000) < 2 * FRAME_MS, "the wrong length"
     for end in (last, xray.frame(time)):
         assert end.keys == {key: end.texts[cup] for key, cup in answer.items()}

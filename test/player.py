@@ -45,6 +45,11 @@ class Node:
         self.motions = [read_animation(e) for e in element if tag(e) == "animateTransform"]
         self.children = [Node(e) for e in element if tag(e) in ("g", "use", "text")]
 
+    def descendants(self):
+        for child in self.children:
+            yield child
+            yield from child.descendants()
+
     def draw(self, time, origin, frame):
         element = self.element
         visibility = element.get("visibility")
