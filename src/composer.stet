@@ -21,7 +21,22 @@ pub data Puzzle { round: Round, score: Score, seed: Int }
 pub type TooShort {}
 
 pub fn compose(request: Request, seed: Int) -> Puzzle {
-  claim if succeeds { is_as_asked(result, request) }
+  // These share no limit or check with the code, so that loosening one can't loosen them too.
+  claim if succeeds {
+    result.round.stage.spots.size == request.cups
+      and result.round.hidings[0].size == request.keys
+      and result.round.beats.sum(beat => beat.ticks) == request.seconds * 40
+      and result.seed == seed
+  }
+
+  claim if succeeds { identical(measure(result.round), some(result.score)) }
+  claim if succeeds {
+    (documented_level(result.score) - F64(request.difficulty)).abs() <= 0.25
+  }
+
+  claim if succeeds {
+    every key in 0..request.keys { moves_after_it_is_seen(result.round, key) }
+  }
 
   stage = Stage(request.cups)
   target = F64(request.difficulty)
@@ -40,6 +55,27 @@ pub fn compose(request: Request, seed: Int) -> Puzzle {
   fail TooShort {}
 }
 
+// The scale as README.md gives it.
+spec fn documented_level(score: Score) -> F64 {
+  speed = 1.0 + 9.0 * (score.speed / 2.0).ln() / (8.0 / 2.0).ln()
+  closeness = 1.0 + 9.0 * (0.46 - score.clearance) / (0.46 - 0.08)
+  (speed + closeness) / 2.0
+}
+
+// The key's cup is in a move, and neither that move nor any later one lifts it.
+spec fn moves_after_it_is_seen(round: Round, key: Int) -> Bool {
+  any n in 0..round.beats.size {
+    round.beats[n].involves(round.hidings[n][key])
+      and every later in n..round.beats.size { not is_lifted(round, later, key) }
+  }
+}
+
+spec fn is_lifted(round: Round, n: Int, key: Int) -> Bool {
+  any move in round.beats[n].moves {
+    move is :handoff(from, to) and (round.hidings[n][key] == from or round.hidings[n][key] == to)
+  }
+}
+
 fn is_as_asked(puzzle: Puzzle, request: Request) -> Bool {
   round = puzzle.round
   round.stage.cups() == request.cups
@@ -51,12 +87,28 @@ fn is_as_asked(puzzle: Puzzle, request: Request) -> Bool {
 
 // Whether every key's cup moves after the key was last seen.
 fn has_no_giveaway(round: Round) -> Bool {
-  var has_moved = List.filled(round.start().size, false)
-  for n, beat in round.beats {
-    for key, place in round.hidings[n] {
-      if beat.involves(place) { has_moved[key] = beat.handoff() is none }
-    }
+  claim if result {
+    every key in 0..round.hidings[0].size { moves_after_it_is_seen(round, key) }
   }
 
-  has_moved.all(moved => moved)
+  for key in 0..round.start().size {
+    if not is_last_move_hidden(round, key) { return false }
+  }
+
+  true
+}
+
+// Returns false if the key's cup never moves, or its last move is a handoff.
+fn is_last_move_hidden(round: Round, key: Int) -> Bool {
+  require 0 <= key < round.hidings[0].size
+  claim if result { moves_after_it_is_seen(round, key) }
+
+  for n in reverse 0..round.beats.size {
+    invariant every later in n..round.beats.size { not is_lifted(round, later, key) }
+
+    beat = round.beats[n]
+    if beat.involves(round.hidings[n][key]) { return beat.handoff() is none }
+  }
+
+  false
 }
