@@ -1,9 +1,12 @@
 // A beat is a set of moves that happen at the same time. It refuses any move that a guest couldn't
 // follow, so the composer can propose whatever it likes.
-import ./geometry { Track, are_apart, are_clear, is_smooth, never_jumps, stay_apart }
-import ./motion { Style, Ticks, cup_track }
+import ./geometry { Point, Track, are_apart, are_clear, is_smooth, never_jumps, stay_apart }
+import ./motion { Style, Ticks, cup_track, slide_track }
 import ./moves { Move }
 import ./stage { Place, Stage }
+
+// A handoff lasts at least 0.8 seconds at any difficulty, so that the key can be seen.
+pub const shortest_handoff = 32
 
 // `tracks` and `ends` have an item for the cup that starts at each place, even if it stands still.
 pub type Beat {
@@ -12,6 +15,7 @@ pub type Beat {
   pub readonly moves: List<Move>,
   pub readonly tracks: List<Track>,
   pub readonly ends: List<Place>,
+  pub readonly slide: Track = [],  // of the key, if this is a handoff
 }
   claim @tracks.size == @stage.spots.size and @ends.size == @stage.spots.size
 
@@ -43,6 +47,31 @@ pub type Beat {
     if move is :handoff(_, _) { @moves.size == 1 }
   }
 
+  // A key that's handed off is seen passing between the two cups, over at least 0.8 seconds.
+  claim every move in @moves {
+    if move is :handoff(from, to) {
+      @ticks * 10 >= 8 * 40
+        and @slide.size == @ticks + 1
+        and @slide[0] == @stage.spots[from]
+        and @slide[@ticks] == @stage.spots[to]
+        and passes_in_view(@slide, @tracks, from, to)
+    }
+  }
+
+// A key fits in a cup's circle. It doesn't jump or touch a third cup, and at some tick it's clear
+// of the other two as well.
+pub spec fn passes_in_view(slide: [Point], tracks: [Track], from: Place, to: Place) -> Bool {
+  never_jumps(slide)
+    and (every other in 0..tracks.size {
+      if other != from and other != to { stay_apart(slide, tracks[other]) }
+    })
+    and any tick in 0..slide.size { is_in_the_open(slide, tracks, tick) }
+}
+
+spec fn is_in_the_open(slide: [Point], tracks: [Track], tick: Int) -> Bool {
+  every track in tracks { tick < track.size and are_apart(slide[tick], track[tick]) }
+}
+
 // Two cups that ended at the same place would overlap there.
 pub proof fn cups_end_apart(beat: Beat, a: Place, b: Place) {
   require 0 <= a < beat.ends.size, 0 <= b < beat.ends.size
@@ -68,7 +97,8 @@ pub fn Beat.handoff(self) -> (Place, Place)? {
   if @moves is [:handoff(from, to)] { (from, to) } else { none }
 }
 
-// Returns false if the move needs a cup that's busy, or would make cups overlap or jump.
+// Returns false if the move needs a cup that's busy, would make cups overlap or jump, or
+// hands off a key that wouldn't be seen.
 pub fn Beat.add(edit self, move: Move, style: Style) -> Bool {
   require move.fits(@stage)
   claim @stage == old @stage and @ticks == old @ticks
@@ -86,6 +116,12 @@ pub fn Beat.add(edit self, move: Move, style: Style) -> Bool {
   })
 
   if not move.places().all(place => can_be_followed(tracks, place)) { return false }
+
+  if move is :handoff(from, to) {
+    slide = slide_track(@stage.spots[from], @stage.spots[to], @ticks)
+    if @ticks < shortest_handoff or not can_be_seen(slide, tracks, from, to) { return false }
+    @slide = slide
+  }
 
   @ends = List.filled_by(@ends.size, place => {
     if move.involves(place) { move.cup_after(place) } else { @ends[place] }
@@ -111,4 +147,19 @@ fn can_be_followed(tracks: [Track], place: Place) -> Bool {
   }
 
   is_smooth(tracks[place])
+}
+
+fn can_be_seen(slide: [Point], tracks: [Track], from: Place, to: Place) -> Bool {
+  claim if result { passes_in_view(slide, tracks, from, to) }
+
+  if not is_smooth(slide) { return false }
+  for other, track in tracks {
+    if other != from and other != to and not are_clear(slide, track) { return false }
+  }
+
+  for tick, key in slide {
+    if tracks.all(track => key.is_apart_from(track[tick])) { return true }
+  }
+
+  false
 }

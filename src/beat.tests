@@ -28,11 +28,29 @@ test "a move is refused if it's too fast to follow" {
 }
 
 test "a handoff has its beat to itself" {
-  var first = Beat(Stage(5), 30), second = Beat(Stage(5), 30)
+  var first = Beat(Stage(5), 32), second = Beat(Stage(5), 32)
   expect first.add(:handoff(0, 3), wide)
   expect not first.add(:swap(2, 4), wide)
   expect first.handoff() == (0, 3)
 
   expect second.add(:swap(2, 4), wide)
   expect not second.add(:handoff(0, 3), wide)
+}
+
+test "a handoff is refused if it's too quick to see" {
+  var beat = Beat(Stage(5), each(1, 20, 31))
+  expect not beat.add(:handoff(0, 1), wide)
+}
+
+test "a handoff is refused if the key would pass under a third cup" {
+  var beat = Beat(Stage(5), 80)
+  expect not beat.add(:handoff(0, 2), wide)
+}
+
+test "a key can be handed off to any neighbor" {
+  stage = Stage(24)
+  expect stage.neighbors(10).size == 6
+
+  var beat = Beat(stage, each(32, 33, 34, 35, 60, 200))
+  expect beat.add(:handoff(10, each(stage.neighbors(10))), wide)
 }

@@ -1,13 +1,10 @@
 // Makes up rounds at random. Nothing here has to be right, since beats refuse unfair moves.
 import random { Rng }
-import ./beat { Beat }
+import ./beat { Beat, shortest_handoff }
 import ./motion { Style }
 import ./moves { Move }
 import ./round { Round }
 import ./stage { Place, Stage }
-
-// A handoff lasts at least 0.8 seconds at any difficulty, so that the key can be seen.
-const shortest_handoff = 32
 
 // A handoff shows where its key is, so a late one would give the answer away.
 const handoff_deadline_percent = 60

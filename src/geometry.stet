@@ -27,6 +27,12 @@ spec fn exact_dot(a: Point, b: Point, c: Point, d: Point) -> Int {
 
 pub spec fn are_apart(a: Point, b: Point) -> Bool { exact_dot(a, b, a, b) >= cup_size * cup_size }
 
+pub fn Point.is_apart_from(self, other: Point) -> Bool {
+  claim result == are_apart(self, other)
+
+  dot(self, other, self, other) >= cup_size * cup_size
+}
+
 // Two cups are apart at both ends of the tick that leads up to `tick`, and haven't swung around
 // each other so far that they could have touched in between.
 spec fn is_safe_tick(a: [Point], b: [Point], tick: Int) -> Bool {

@@ -3,11 +3,11 @@
 import ./art
 import ./beat { Beat }
 import ./composer { Puzzle }
-import ./geometry { Point, Track }
+import ./geometry { Point }
 import ./keys
 import ./motion { lift_height, slide_track }
 import ./round { Round }
-import ./stage { Place, Stage }
+import ./stage { Stage }
 import ./svg { follow, placed, shown_for, shown_from, shown_until, tick_ms }
 
 // How long all the cups take to come down or to rise, and how long they rest before the shuffle.
@@ -92,7 +92,7 @@ fn glimpses_of_keys(round: Round, schedule: Schedule) -> Text {
   for n, beat in round.beats {
     if beat.handoff() is some((from, _)) {
       key = round.hidings[n].find(from) else panic("a handoff has a key")
-      slide = follow(key_track(beat, from), now, :stay)
+      slide = follow(round.key_track(n, key), now, :stay)
       drawing.add(shown_for(now, beat.ticks * tick_ms, placed(spots[from], art.key(key) + slide)))
     }
 
@@ -107,9 +107,8 @@ fn keys_throughout(round: Round, schedule: Schedule) -> Text {
   for key, start in round.start() {
     var moving_key = art.key(key), now = schedule.shuffle
     for n, beat in round.beats {
-      place = round.hidings[n][key]
-      if beat.involves(place) {
-        track = key_track(beat, place)
+      if beat.involves(round.hidings[n][key]) {
+        track = round.key_track(n, key)
         moving_key.add(follow(track, now, :stay))
         trails.add(shown_for(now, beat.ticks * tick_ms, art.trail(key, track)))
       }
@@ -121,15 +120,6 @@ fn keys_throughout(round: Round, schedule: Schedule) -> Text {
   }
 
   trails + drawing
-}
-
-// The track of the key that starts the beat at `place`.
-fn key_track(beat: Beat, place: Place) -> Track {
-  if beat.handoff() is some((from, to)) and place == from {
-    slide_track(beat.stage.spots[from], beat.stage.spots[to], beat.ticks)
-  } else {
-    beat.tracks[place]
-  }
 }
 
 // Names the moves that involve a key, as they happen.

@@ -1,5 +1,6 @@
 // A round is its beats, and where every key is between them.
-import ./beat { Beat, cups_end_apart }
+import ./beat { Beat, cups_end_apart, passes_in_view }
+import ./geometry { Track, never_jumps, stay_apart }
 import ./stage { Place, Stage }
 
 // The place of each key.
@@ -61,6 +62,34 @@ pub fn Round.start(self) -> [Place] { @hidings[0] }
 pub fn Round.answer(self) -> [Place] { @hidings[@beats.size] }
 
 pub fn Round.ticks(self) -> Int { @beats.sum(beat => beat.ticks) }
+
+// Where a key is at each tick of beat n.
+pub fn Round.key_track(self, n: Int, key: Int) -> Track {
+  require 0 <= n < @beats.size, 0 <= key < @hidings[0].size
+
+  spec beat = @beats[n]
+  spec place = @hidings[n][key]
+
+  // It goes from one hiding place to the next without jumping.
+  claim result.size == beat.ticks + 1 and never_jumps(result)
+  claim result[0] == @stage.spots[place]
+    and result[beat.ticks] == @stage.spots[@hidings[n + 1][key]]
+
+  // It's under exactly one cup, or visibly passing between two.
+  claim if beat.moves is [:handoff(from, to)] and from == place {
+    passes_in_view(result, beat.tracks, from, to)
+  } else {
+    result == beat.tracks[place] and every other in 0..beat.tracks.size {
+      if other != place { stay_apart(result, beat.tracks[other]) }
+    }
+  }
+
+  if @beats[n].handoff() is some((from, _)) and from == @hidings[n][key] {
+    @beats[n].slide
+  } else {
+    @beats[n].tracks[@hidings[n][key]]
+  }
+}
 
 // Whether there's a key to hand off at `from`, and room for it at `to`.
 pub fn Round.can_hand_off(self, from: Place, to: Place) -> Bool {

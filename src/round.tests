@@ -1,3 +1,4 @@
+import ./geometry { Point }
 import ./helpers { round_of }
 
 test "keys ride with their cups, except when they're handed off" {
@@ -12,4 +13,11 @@ test "a handoff needs a key to give and an empty cup to take it" {
   expect round.can_hand_off(0, 2)
   expect not round.can_hand_off(0, 1)
   expect not round.can_hand_off(2, 3)
+}
+
+test "a key's track is its cup's, unless it's handed off" {
+  round = round_of(5, [0, 4], [:swap(0, 1), :handoff(1, 2)])
+  expect round.key_track(0, 0) == round.beats[0].tracks[0]
+  expect round.key_track(1, 0)[20] == Point { x: 390, y: 0 }
+  expect round.key_track(1, 1) == List.filled(41, round.stage.spots[4])
 }
