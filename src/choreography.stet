@@ -1,4 +1,4 @@
-// Makes up rounds at random. Nothing here has to be right, since beats refuse unfair moves.
+// Makes up rounds at random. It can propose any move, since beats refuse the unfair ones.
 import random { Rng }
 import ./beat { Beat, shortest_handoff }
 import ./motion { Style }
@@ -50,15 +50,27 @@ fn History.record(edit self, beat: Beat, now: Int) {
 
 fn History.is_repeat(self, move: Move) -> Bool { @last_groups.has(move.places().sorted()) }
 
+// Every handoff ends within the first 60% of a shuffle that lasts for `ticks`.
+pub spec fn hands_off_early(beats: [Beat], ticks: Int) -> Bool {
+  every n in 0..beats.size {
+    if beats[n].moves is [:handoff(_, _)] {
+      beats[..n + 1].sum(beat => beat.ticks) * 100 <= ticks * 60
+    }
+  }
+}
+
 // Returns none if the intensity is so high that no move can be followed.
 pub fn draft(stage: Stage, keys: Size, ticks: Int, intensity: F64, edit rng: Rng) -> Round? {
   require keys <= stage.cups(), ticks >= 1
+  claim if result is some(round) { hands_off_early(round.beats, ticks) }
 
   manner = Manner(intensity, edit rng)
   var round = Round(stage, rng.sample(stage.places(), keys))
   var history = History { last_moved: List.filled(stage.cups(), 0), last_groups: [] }
   var now = 0, shuffles_to_handoff = rng.between(2, 4)
   while now < ticks {
+    invariant now == round.beats.sum(beat => beat.ticks) and hands_off_early(round.beats, ticks)
+
     length = beat_length(ticks - now, manner.pace, edit rng)
     handoff_length = max(length, shortest_handoff)
     is_early = (now + handoff_length) * 100 <= ticks * handoff_deadline_percent
@@ -93,6 +105,8 @@ fn shuffle_beat(
   history: History,
   edit rng: Rng,
 ) -> Beat? {
+  claim if result is some(beat) { beat.ticks == ticks and beat.handoff() is none }
+
   // Cups that have rested longest go first, which keeps every key in play.
   var leaders = stage.places()
   rng.shuffle(edit leaders)
@@ -102,6 +116,8 @@ fn shuffle_beat(
   wanted = (F64(stage.cups()) * manner.busy_share / cups_per_move + rng.float()).floor()
   var beat = Beat(stage, ticks)
   for leader in leaders {
+    invariant beat.ticks == ticks and every move in beat.moves { move is not :handoff(_, _) }
+
     proposals = List
       .filled_by(4, _ => propose_move(beat, leader, manner, edit rng))
       .filter_map(proposal => proposal)
@@ -119,6 +135,8 @@ fn shuffle_beat(
 
 // Returns none if the leader is busy, or all its neighbors are.
 fn propose_move(beat: Beat, leader: Place, manner: Manner, edit rng: Rng) -> Move? {
+  claim result is not some(:handoff(_, _))
+
   if beat.involves(leader) { return none }
   free = beat.stage.neighbors(leader).filter(place => not beat.involves(place))
   partner = try rng.choice(free)
@@ -130,6 +148,8 @@ fn propose_move(beat: Beat, leader: Place, manner: Manner, edit rng: Rng) -> Mov
 }
 
 fn handoff_beat(round: Round, ticks: Int, edit rng: Rng) -> Beat? {
+  claim if result is some(beat) { beat.ticks == ticks }
+
   handoffs = round.answer().flat_map(from => {
     empty = round.stage.neighbors(from).filter(to => round.can_hand_off(from, to))
     empty.map(to => Move.handoff(from, to))

@@ -1,6 +1,6 @@
 // Drafts rounds until one scores what the host asked for.
 import random
-import ./choreography { draft }
+import ./choreography { draft, hands_off_early }
 import ./motion { ticks_per_second }
 import ./round { Round }
 import ./score { Score, measure }
@@ -37,6 +37,8 @@ pub fn compose(request: Request, seed: Int) -> Puzzle {
   claim if succeeds {
     every key in 0..request.keys { moves_after_it_is_seen(result.round, key) }
   }
+
+  claim if succeeds { hands_off_early(result.round.beats, request.seconds * 40) }
 
   stage = Stage(request.cups)
   target = F64(request.difficulty)

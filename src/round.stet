@@ -53,6 +53,8 @@ pub fn Round.new(stage: Stage, start: [Place]) -> Round {
     if a != b { start[a] != start[b] }
   }
 
+  claim result.stage == stage and result.beats.is_empty() and result.hidings[0] == start
+
   Round { stage, beats: [], hidings: [start] }
 }
 
