@@ -62,3 +62,36 @@ test "the same cups seldom move together twice running" {
 
   expect repeats * 8 < beats.sum(beat => beat.moves.size)
 }
+
+test "cups move only with their neighbors" (
+  cups: FewCups,
+  keys: u8,
+  intensity: Intensity,
+  seed: u16,
+) {
+  round = drafted(cups, 1 + Int(keys) % cups, 400, intensity, seed)
+  for move in round.beats.flat_map(beat => copy beat.moves) {
+    spots = move.places().map(place => round.stage.spots[place])
+    expect spots.all(a => spots.all(b => a.distance_to(b) <= 260.0))
+  }
+}
+
+// Returns the share of the moves that are feints, and the number of moves in a beat.
+fn habits_at(intensity: Int, seed: Int) -> (F64, F64) {
+  beats = drafted(12, 12, 4000, intensity, seed).beats
+  moves = beats.flat_map(beat => copy beat.moves)
+  feints = moves.count(move => move is :feint(_, _))
+  (F64(feints) / F64(moves.size), F64(moves.size) / F64(beats.size))
+}
+
+test "a harder round has more feints, and more moves at once" {
+  seed = each(0..3)
+  (easy, hard) = (habits_at(1, seed), habits_at(9, seed))
+  expect hard.0 > easy.0 * 1.3 and hard.1 > easy.1 * 1.5
+}
+
+test "a lone key or a lone empty cup is enough for a handoff, however many cups there are" {
+  cups = each(2, 3, 7, 31, 61, 100)
+  round = drafted(cups, each(1, cups - 1), 240, 9, 1)
+  expect round.beats.any(beat => beat.handoff() is not none)
+}

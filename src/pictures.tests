@@ -57,3 +57,21 @@ test "the headlines count what there's no room to name" {
   expect answer(round_of(6, [0, 1, 2, 3, 5], [:swap(0, 1)]))
     == "A: cup 2 · B: cup 1 · C: cup 3 · D: cup 4 · E: cup 6"
 }
+
+test "each key adds half a second to the time that they're shown for" {
+  (start, shown_ms) = each(([0][..], 3000), ([0, 1][..], 3500), ([0, 1, 2, 3, 4][..], 5000))
+  expect Schedule(round_of(5, start, []), 1000).lower == shown_ms
+}
+
+test "the X-ray draws a key's trail while it moves" {
+  puzzle = puzzle_of([4, 0], [:swap(0, 1), :handoff(1, 2)])
+  picture = xray_svg(puzzle)
+  expect picture.count("<polyline") == 2
+  expect picture.contains(shown_for(4600, 1000, art.trail(1, puzzle.round.beats[0].tracks[0])))
+  expect picture.contains(shown_for(5600, 1000, art.trail(1, puzzle.round.beats[1].slide)))
+}
+
+test "the countdown runs for just the pause" {
+  picture = puzzle_svg(puzzle_of([0], [:swap(0, 1), :swap(1, 2)]), 7)
+  expect picture.contains("values='480;0' begin='6100ms' dur='7000ms'")
+}
