@@ -1,7 +1,7 @@
 // The drawings of the cups, the keys and the table.
-import ./geometry { Point }
+import ./geometry { Point, cup_size }
 import ./keys
-import ./stage { Stage }
+import ./stage { Stage, leeway }
 import ./svg { placed }
 
 const width = 1280
@@ -12,7 +12,7 @@ const headline_width = 1240
 const felt_center = Point { x: 640, y: 384 }
 const felt_width = 1160
 const felt_height = 544
-const stage_margin = 130
+const stage_margin = leeway + cup_size / 2
 
 // How far below its cup's center a key lies.
 const key_middle = 14
@@ -90,13 +90,27 @@ pub fn countdown(start: Int, length: Int) -> Text {
   "<rect x='400' y='76' width='0' height='7' rx='3.5' fill='#ffd23f'>{shrink}</rect>\n"
 }
 
-// `on_table` is in the stage's coordinates, and `captions` are in the picture's.
-pub fn document(title: Str, cup_drawing: Str, stage: Stage, on_table: Str, captions: Str) -> Text {
-  corner = stage.far_corner()
-  scale = min(
+fn scale_to_fit(corner: Point) -> F64 {
+  require corner.x >= 0, corner.y >= 0
+
+  // A cup reaches 50 from its center, which `compose` keeps within 80 of the box around the spots.
+  spec across = F64(corner.x + 2 * 130) * result
+  spec down = F64(corner.y + 2 * 130) * result
+
+  // All of that fits inside the table's gold line, and nearly fills it one way or the other.
+  claim 0.0 < across <= 1196.0 and 0.0 < down <= 554.0
+  claim across >= 1100.0 or down >= 500.0
+
+  min(
     F64(felt_width) / F64(corner.x + 2 * stage_margin),
     F64(felt_height) / F64(corner.y + 2 * stage_margin),
   )
+}
+
+// `on_table` is in the stage's coordinates, and `captions` are in the picture's.
+pub fn document(title: Str, cup_drawing: Str, stage: Stage, on_table: Str, captions: Str) -> Text {
+  corner = stage.far_corner()
+  scale = scale_to_fit(corner)
   fit = "translate({felt_center.x} {felt_center.y}) scale({scale.to_fixed(5)}) "
     + "translate({-corner.x / 2} {-corner.y / 2})"
   """

@@ -1,10 +1,11 @@
 // Drafts rounds until one scores what the host asked for.
 import random
 import ./choreography { draft, hands_off_early }
+import ./geometry { Point }
 import ./motion { ticks_per_second }
 import ./round { Round }
 import ./score { Score, measure }
-import ./stage { Stage }
+import ./stage { Stage, leeway }
 
 // How far a round's score may be from the difficulty that was asked for.
 const tolerance = 0.25
@@ -39,6 +40,7 @@ pub fn compose(request: Request, seed: Int) -> Puzzle {
   }
 
   claim if succeeds { hands_off_early(result.round.beats, request.seconds * 40) }
+  claim if succeeds { stays_on_table(result.round) }
 
   stage = Stage(request.cups)
   target = F64(request.difficulty)
@@ -78,6 +80,20 @@ spec fn is_lifted(round: Round, n: Int, key: Int) -> Bool {
   }
 }
 
+// No cup or key strays more than 80 from the box around the spots, which is all the room there is.
+spec fn stays_on_table(round: Round) -> Bool {
+  corner = round.stage.far_corner()
+  every beat in round.beats {
+    stays_near(beat.slide, corner) and every track in beat.tracks { stays_near(track, corner) }
+  }
+}
+
+spec fn stays_near(track: [Point], corner: Point) -> Bool {
+  every at in track {
+    -80 <= at.x <= corner.x + 80 and -80 <= at.y <= corner.y + 80
+  }
+}
+
 fn is_as_asked(puzzle: Puzzle, request: Request) -> Bool {
   round = puzzle.round
   round.stage.cups() == request.cups
@@ -85,6 +101,20 @@ fn is_as_asked(puzzle: Puzzle, request: Request) -> Bool {
     and round.ticks() == request.seconds * ticks_per_second
     and (puzzle.score.level() - F64(request.difficulty)).abs() <= tolerance
     and has_no_giveaway(round)
+    and is_within_leeway(round)
+}
+
+fn is_within_leeway(round: Round) -> Bool {
+  claim result == stays_on_table(round)
+
+  corner = round.stage.far_corner()
+  round.beats.all(beat => {
+    is_inside(beat.slide, corner) and beat.tracks.all(track => is_inside(track, corner))
+  })
+}
+
+fn is_inside(track: [Point], corner: Point) -> Bool {
+  track.all(at => -leeway <= at.x <= corner.x + leeway and -leeway <= at.y <= corner.y + leeway)
 }
 
 // Whether every key's cup moves after the key was last seen.

@@ -47,3 +47,9 @@ test "a short, easy round with few cups can be made" {
   request = Request { cups: each(2, 3), keys: 1, seconds: each(6..10), difficulty: each(1, 2) }
   expect compose(request, 1).round.ticks() == request.seconds * 40
 }
+
+test "cups that swing too wide would leave the table" {
+  // A swap takes each cup half of the gap away from the line between them.
+  expect is_within_leeway(round_of(2, [0], [:swap(0, 1), :handoff(1, 0)], gap: 160.0))
+  expect not is_within_leeway(round_of(2, [0], [:swap(0, 1)], gap: 162.0))
+}

@@ -6,6 +6,9 @@ import ./geometry { Point, are_apart }
 pub const spacing = 260
 const row_height = 225
 
+// How far a cup's center may go outside the box around the spots. The pictures leave room for it.
+pub const leeway = 80
+
 // A place's index, in reading order from 0. Guests see them numbered from 1.
 pub type Place = Int
 
@@ -63,6 +66,8 @@ pub fn Stage.places(self) -> List<Place> { List.filled_by(@cups(), place => plac
 
 // The bottom right corner of the box around the spots. Its top left corner is the origin.
 pub fn Stage.far_corner(self) -> Point {
+  claim result.x >= 0 and result.y >= 0
+
   var corner = Point { x: 0, y: 0 }
   for at in @spots {
     corner = Point { x: max(corner.x, at.x), y: max(corner.y, at.y) }
