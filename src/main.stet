@@ -29,13 +29,70 @@ Options is cli.Cli {
   seed as "-s --seed N"
 }
 
+// A run composes one round, and it's the one that the host asked for.
+claim before compose(_, _) { not compose called }
+
+claim before compose(request, seed) {
+  any cli.read<Options>(_, _, _, _, _) returned options {
+    request.cups == options.cups
+      and request.keys == options.keys
+      and request.seconds == options.length
+      and request.difficulty == options.difficulty
+      and (options.seed is none or options.seed == some(seed))
+  }
+}
+
+// Both pictures, the summary and the answer sheet are made from that round, unchanged.
+claim before pictures.puzzle_svg(drawn, pause) {
+  (any compose(_, _) returned puzzle { identical(drawn, puzzle) })
+    and any cli.read<Options>(_, _, _, _, _) returned options { pause == options.pause }
+}
+
+claim before pictures.xray_svg(drawn) {
+  any compose(_, _) returned puzzle { identical(drawn, puzzle) }
+}
+
+claim before report.summary(told) {
+  any compose(_, _) returned puzzle { identical(told, puzzle) }
+}
+
+claim before report.answer_sheet(told) {
+  (any compose(_, _) returned puzzle { identical(told, puzzle.round) })
+    and any cli.read<Options>(_, _, _, _, _) returned options { options.answer }
+}
+
+// Those pictures are all that it saves.
+claim never uses files except [save_pictures]
+
+claim before save_pictures(_, puzzle_svg, xray_svg) {
+  (any pictures.puzzle_svg(_, _) returned drawn { puzzle_svg == drawn })
+    and any pictures.xray_svg(_) returned drawn { xray_svg == drawn }
+}
+
+fn puzzle_file(folder: Path) -> Path { "{folder}/puzzle.svg" }
+fn xray_file(folder: Path) -> Path { "{folder}/xray.svg" }
+
 // However this is interrupted, it never leaves a puzzle beside another round's X-ray.
 fn save_pictures(folder: Path, puzzle_svg: Str, xray_svg: Str) {
+  // The old X-ray is gone before the puzzle changes, and the new one comes only after it has.
+  claim never uses files except [io.make_folders, io.lock, io.remove, io.save]
+  claim before io.remove(path, is_durable) { path == xray_file(folder) and is_durable }
+  claim before io.save(path, contents, is_durable) {
+    is_durable
+      and if io.save called {
+        io.save returned _ and path == xray_file(folder) and contents == xray_svg.bytes
+      } else {
+        io.remove returned _ and path == puzzle_file(folder) and contents == puzzle_svg.bytes
+      }
+  }
+
+  claim if succeeds { io.save(xray_file(folder), _, _) returned _ }
+
   io.make_folders(folder)
   _lock = io.lock("{folder}/")
-  io.remove("{folder}/xray.svg")
-  io.save("{folder}/puzzle.svg", puzzle_svg)
-  io.save("{folder}/xray.svg", xray_svg)
+  io.remove(xray_file(folder))
+  io.save(puzzle_file(folder), puzzle_svg)
+  io.save(xray_file(folder), xray_svg)
 }
 
 fn main() -> u8 {

@@ -2,6 +2,7 @@
 import server/scenarios {
   CommandResult, check_concurrent, read_file, set_disk_fault, run_command, write_file,
 }
+import system { FakeDisk }
 
 fn with_tool(scene: fn()) { scenarios.run(main, autostart: false, scene) }
 
@@ -95,4 +96,29 @@ test "a failing disk never leaves a puzzle beside another round's X-ray" with sc
     expect saved.0 != "none" and (saved.1 == saved.0 or saved.1 == "none")
     if saved != ("2", "2") { expect result.exit_code == 3 }
   })
+}
+
+fn saved_text(file: Path) -> Text {
+  io.read_text(file) catch io.Error { reason: :missing, .. } { "none" }
+}
+
+test "a power cut never leaves a puzzle beside another round's X-ray"
+    with Fs, Disk, FileInfo, FileControl = FakeDisk.new() {
+  save_pictures("party", "old puzzle", "old X-ray")
+
+  changes = each(0..=20)
+  Disk.power_loss_after = changes
+  var is_saved = true
+  save_pictures("party", "new puzzle", "new X-ray") catch _ { is_saved = false }
+  Disk.restart(each(0..10))
+
+  if changes == 0 { expect not is_saved }
+  if changes == 20 { expect is_saved }
+  match (saved_text("party/puzzle.svg"), saved_text("party/xray.svg")) {
+    ("new puzzle", "new X-ray") => {}
+    (puzzle, xray) => {
+      expect not is_saved
+      expect (puzzle, xray) is ("old puzzle", "old X-ray" | "none") | ("new puzzle", "none")
+    }
+  }
 }
