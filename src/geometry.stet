@@ -114,3 +114,19 @@ pub fn is_smooth(track: [Point]) -> Bool {
 
   true
 }
+
+// After a tick, the cup that's nearest to where a cup was is that same cup, so that a guest can
+// always tell which is which.
+pub proof fn never_mistaken(a: [Point], b: [Point], tick: Int) {
+  require stay_apart(a, b), never_jumps(a), 1 <= tick < a.size
+
+  spec was = a[tick - 1]
+  claim exact_dot(was, a[tick], was, a[tick]) < exact_dot(was, b[tick], was, b[tick])
+
+  sum_is_short(was.x - a[tick].x, was.y - a[tick].y, b[tick].x - was.x, b[tick].y - was.y)
+}
+
+// The squared length of u + v is at most twice the sum of theirs.
+proof fn sum_is_short(ux: Int, uy: Int, vx: Int, vy: Int) {
+  claim (ux + vx) * (ux + vx) + (uy + vy) * (uy + vy) <= 2 * (ux * ux + uy * uy + vx * vx + vy * vy)
+}
