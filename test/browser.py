@@ -135,7 +135,9 @@ class Browser:
 
     def pixels(self, boxes):
         """Takes a screenshot, and returns the red, green and blue of each pixel in each box."""
-        assert all(box.is_inside(SCREEN) for box in boxes), f"one of these is off the screen: {boxes}"
+        for box in boxes:
+            assert box.is_inside(SCREEN), f"{box} is off the screen"
+            assert min(box.right - box.left, box.bottom - box.top) > 1, f"{box} is too thin to see"
         png = self.send("Page.captureScreenshot", optimizeForSpeed=True)["data"]
         crops = (json.loads(f"[{crop}]") for crop in self.call(CROP, png, boxes))
         return [list(zip(crop[0::4], crop[1::4], crop[2::4])) for crop in crops]

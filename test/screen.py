@@ -15,6 +15,7 @@ from host import PAUSE_SECONDS, Request, make_round
 TICK_MS = 25
 CUPS, KEYS, LETTERS, NUMBERS = "use", ".key", ".key text", "svg > g[transform] text:not(.key text)"
 CAPTIONS = "svg > text, svg > g:not([transform]) text"
+COUNTDOWN, TRAILS = "rect:has(animate)", "polyline"
 
 # What people call each range of hues, by where it ends in degrees.
 HUES = [(15, "red"), (38, "orange"), (60, "gold"), (120, "lime"), (180, "green"), (240, "blue"),
@@ -120,6 +121,8 @@ def check_puzzle(browser, request, times, colors):
     asked_at = next(time for time, frame in zip(times, frames) if "Which cup" in " ".join(frame["texts"]))
     check_writing_shows(browser, asked_at, CAPTIONS, 2)
     check_writing_shows(browser, asked_at, NUMBERS, request.cups)
+    [countdown] = look(browser, asked_at, COUNTDOWN)
+    assert countdown.share > 0.5, "the countdown can't be seen"
     for time in (asked_at - request.seconds * 700, asked_at - 300, asked_at):
         averages = check_cups_show(browser, time, request.cups)
         assert all(max(channel) - min(channel) < 8 for channel in zip(*averages)), f"the cups differ at {time}"
@@ -133,6 +136,13 @@ def check_xray(browser, request, times, colors, end_of_shuffle):
     check_cups_show(browser, end_of_shuffle - 300, request.cups)
     for time in (end_of_shuffle - request.seconds * 700, end_of_shuffle - 300, end_of_shuffle):
         assert check_keys_show(browser, time, colors) == list(colors)
+
+    # A handoff's trail is straight, so its box may have no height.
+    def is_curved(trails):
+        return trails and all(trail.bottom - trail.top > 10 for trail in trails)
+
+    drawn_at = next(time for time, trails in zip(times, browser.boxes(times, TRAILS)) if is_curved(trails))
+    assert all(trail.share > 0.02 for trail in look(browser, drawn_at, TRAILS)), "a trail can't be seen"
 
 
 def check(browser, request):
