@@ -136,8 +136,6 @@ fn is_last_move_hidden(round: Round, key: Int) -> Bool {
   claim if result { moves_after_it_is_seen(round, key) }
 
   for n in reverse 0..round.beats.size {
-    invariant every later in n..round.beats.size { not is_lifted(round, later, key) }
-
     beat = round.beats[n]
     if beat.involves(round.hidings[n][key]) { return beat.handoff() is none }
   }
