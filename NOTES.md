@@ -15,6 +15,7 @@
 4. A cup looks the same whether or not it hides a key.
 5. The round is as long and as hard as I asked for, or I'm told that it can't be made.
 6. The X-ray replays the same round as the puzzle beside it.
+7. The cups and keys stay on the table, and no caption is cut off.
 
 ## Other rules
 - Cups stand in staggered rows, and move only with their neighbors. A cup's number is that of the
@@ -28,4 +29,5 @@
 - The keys are shown for 2.5 seconds at the start, and half a second more for each key.
 - Keys are lettered from A. Their colors repeat after seven.
 - The last headline lists the answer for up to five keys. With more, the lifted cups show it.
+- A headline that's too long for the picture is set in smaller letters.
 - If saving fails partway, the folder may be left with a puzzle and no X-ray.

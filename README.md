@@ -30,31 +30,57 @@ It prints the round's score, which gives nothing away:
 | `-s`, `--seed` | random | the same seed and options make the same round |
 | `--answer` | | also print every move and the answer |
 
-The score is the average of two levels, measured on the moves that carry a key. Speed goes from 1 at
-2 cup sizes a second to 10 at 8. Closeness goes from 1 when the nearest decoy passes 0.46 of a cup
-size away to 10 at 0.08. The number of cups and keys and the length aren't part of the score.
+The score is the average of two levels, measured on the moves that carry a key. Speed goes by equal
+factors from 1 at 2 cup sizes a second to 10 at 8. Closeness goes by equal steps from 1 when the
+nearest decoy passes 0.46 of a cup size away to 10 at 0.08. The number of cups and keys and the
+length aren't part of the score.
 
-It exits with 1 if it finds no fair round, which can happen below about 6 seconds, with 2 for a wrong
-option, and with 3 if it can't write.
+It exits with 1 if it finds no fair round, which can happen below about 6 seconds, or a little above
+that for an easy round with dozens of keys. It exits with 2 for a wrong option, and with 3 if it
+can't write.
 
 ## How sure it is
 
-**Proved,** for the round that the pictures are drawn from:
+The proofs are about the round: where each cup and key is, 40 times a second, during the shuffle.
+They stop where that's turned into SVG or printed words, and they don't say that a round is found.
+
+**Proved:**
 - No move loses a key, adds one or leaves two under one cup.
-- A key ends each move where its cup came to rest, or where it was handed off to. The cups end where
-  the listed moves say, so the answer follows from either.
-- No other move happens during a handoff.
+- A key travels with its cup, unless it's handed off. The cups end where the listed moves say, so
+  the answer follows from either. What each kind of move means is only tested.
+- No other move happens during a handoff, and each ends within the first 60% of the shuffle.
+- A run composes one round, from the options that you gave. Both pictures, the summary and the
+  answer sheet are made from it unchanged, and the answer sheet only with `--answer`.
+- Those two pictures are all that's saved. The old X-ray is removed before the puzzle is replaced,
+  and the new one is saved only after that.
+- The scale that's worked out for the stage fits it on the table. Centering it is only tested.
 
 **Checked on every run,** with a proof that no round can skip the checks:
 - The keys start under different cups, and each handoff takes a key to an empty cup.
-- During the shuffle, the circles around the cups never overlap, and no cup covers half its size in
-  a fortieth of a second. Cups are checked 40 times a second, and it's proved that cups which pass
-  don't overlap in between.
-- The round has the cups, keys and length that you asked for, and scores within 0.25 of your
-  difficulty. Every key's cup moves after the key was last seen. The scoring itself is only tested.
+- The circles around the cups never overlap, and no cup covers half its size in a fortieth of a
+  second. It's proved that cups which pass these checks don't overlap in between, and that the cup
+  nearest to where one just was is that same cup.
+- A handoff lasts at least 0.8 seconds. Its key doesn't jump or touch a third cup, and at some
+  moment it's clear of every cup. At all other times a key is under exactly one cup.
+- No cup or key strays outside the room that the scale allows for.
+- The round has the cups, keys and length that you asked for, and every key's cup moves after the
+  key was last seen.
+- The puzzle's score is the one that was measured on its round, and on the scale above it's within
+  0.25 of your difficulty. Measuring the speed and the closeness is only tested.
 
-**Only tested:** the drawing. test/guest.py plays the saved pictures at 60 frames a second, follows
-the cups by their positions alone, and has to reach the printed answer. It checks that the cups are
-identical and never overlap, that a handed-off key is in plain view, and that the X-ray agrees with
-the puzzle. Other tests check that an ordinary request can be met, and that a failing disk or a
-second run never leaves a puzzle beside another round's X-ray.
+**Only tested:** the drawing, including that a cup looks the same whether or not it hides a key.
+- test/guest.py plays the saved pictures at 60 frames a second, follows the cups by their positions
+  alone, and has to reach the printed answer. It checks that the cups are identical and never
+  overlap, how long the keys are shown, and that the X-ray agrees with the puzzle. It also measures
+  the score from the pictures, and follows the printed moves.
+- test/playback.py checks that Chromium plays the pictures as that guest saw them.
+- test/screen.py takes screenshots in Chromium. The cups, keys and numbers have to be visible and on
+  the table, and each key has to be the color that it's called. The puzzle's cups have to look alike
+  and cover the keys, the X-ray's have to show them, and the captions have to fit.
+- Other tests check that an ordinary request can be met, that cups move only with their neighbors,
+  and that a failing disk, a power cut or a second run never leaves a puzzle beside another round's
+  X-ray.
+
+`stet prove --thorough` and `stet test --thorough --scripts` run all of this. The two scripts that
+need Chromium are skipped, and say so, if it isn't on the PATH or named by `CHROME`. No other browser
+is tested.
