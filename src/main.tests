@@ -1,4 +1,5 @@
 // These tests run the real main on a simulated machine.
+import file_details
 import server/scenarios {
   CommandResult, check_concurrent, read_file, set_disk_fault, run_command, write_file,
 }
@@ -121,4 +122,32 @@ test "a power cut never leaves a puzzle beside another round's X-ray"
       expect (puzzle, xray) is ("old puzzle", "old X-ray" | "none") | ("new puzzle", "none")
     }
   }
+}
+
+test "a full disk leaves the earlier round's X-ray"
+    with Fs, Disk, FileInfo, FileControl = FakeDisk.new() {
+  save_pictures("party", "old puzzle", "old X-ray")
+  Fs.free_bytes = 0
+  expect save_pictures("party", "a longer puzzle", "new X-ray") fails io.Error { reason: :full, .. }
+  expect saved_text("party/xray.svg") == "old X-ray"
+}
+
+fn mode_of(file: Path) -> Int? { (try file_details.metadata(file, follow: true)).mode & 0o777 }
+
+test "an X-ray that guests can't read stays that way"
+    with Fs, Disk, FileInfo, FileControl = FakeDisk.new() {
+  save_pictures("party", "old puzzle", "old X-ray")
+  file_details.chmod("party/xray.svg", 0o600)
+  save_pictures("party", "new puzzle", "new X-ray")
+  expect mode_of("party/xray.svg") == 0o600
+}
+
+test "saving over links doesn't mix two rounds in the folder that they lead to"
+    with Fs, Disk, FileInfo, FileControl = FakeDisk.new() {
+  save_pictures("party", "old puzzle", "old X-ray")
+  file_details.make_symlink("party/puzzle.svg", at: "puzzle.svg")
+  file_details.make_symlink("party/xray.svg", at: "xray.svg")
+  save_pictures(".", "new puzzle", "new X-ray")
+  pair = (saved_text("party/puzzle.svg"), saved_text("party/xray.svg"))
+  expect pair is ("old puzzle", "old X-ray") | ("new puzzle", "new X-ray")
 }
