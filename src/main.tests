@@ -151,3 +151,63 @@ test "saving over links doesn't mix two rounds in the folder that they lead to"
   pair = (saved_text("party/puzzle.svg"), saved_text("party/xray.svg"))
   expect pair is ("old puzzle", "old X-ray") | ("new puzzle", "new X-ray")
 }
+
+// What may already have a picture's name.
+table Occupant | can_be_replaced: Bool {
+  nothing      | true
+  plain        | true
+  private      | true
+  link         | true
+  read_only    | false
+  folder       | false
+}
+
+fn occupy(name: Str, occupant: Occupant) {
+  file: Path = "./{name}"
+  elsewhere: Path = "other/{name}"
+  io.make_folders("other")
+  io.save(elsewhere, "another {name}")
+  if occupant is :plain | :private | :read_only { io.save(file, "old {name}") }
+  match occupant {
+    :nothing | :plain => {}
+    :private => file_details.chmod(file, 0o600)
+    :read_only => file_details.chmod(file, 0o444)
+    :link => file_details.make_symlink(elsewhere, at: file)
+    :folder => io.make_folders(file)
+  }
+}
+
+// The permissions and contents of everything in a folder and below it.
+fn everything_in(folder: Path) -> Map<Text, (Int?, Text)> {
+  var found = Map<Text, (Int?, Text)>()
+  for entry in io.walk(folder, _ => true) {
+    file = folder.inside(entry.name) else panic("it was listed")
+    found[entry.name] =
+      (mode_of(file), if entry.stat.kind is :folder { "" } else { io.read_text(file) })
+  }
+
+  found
+}
+
+test "a save changes just the two pictures' contents, or is refused and changes nothing"
+    with Fs, Disk, FileInfo, FileControl = FakeDisk.new() {
+  (at_puzzle, at_xray) = (each(Occupant.all), each(Occupant.all))
+  occupy("puzzle.svg", at_puzzle)
+  occupy("xray.svg", at_xray)
+  var expected = everything_in(".")
+
+  // There's room for neither picture, for one, or for both.
+  (puzzle, xray) = ("p".repeat(10_000), "x".repeat(10_000))
+  room = each(0, 15_000, 25_000)
+  Fs.free_bytes = room
+  var is_saved = true
+  save_pictures(".", puzzle, xray) catch _ { is_saved = false }
+
+  if is_saved {
+    expected["puzzle.svg"] = (if at_puzzle is :private { 0o600 } else { 0o644 }, puzzle)
+    expected["xray.svg"] = (if at_xray is :private { 0o600 } else { 0o644 }, xray)
+  }
+
+  expect everything_in(".") == expected
+  expect is_saved == (at_puzzle.can_be_replaced and at_xray.can_be_replaced and room > 20_000)
+}
