@@ -30,4 +30,9 @@
 - Keys are lettered from A. Their colors repeat after seven.
 - The last headline lists the answer for up to five keys. With more, the lifted cups show it.
 - A headline that's too long for the picture is set in smaller letters.
-- If saving fails partway, the folder may be left with a puzzle and no X-ray.
+- If either picture can't be written, as on a full disk or over a read-only file, the folder keeps
+  the round that it had. So the disk needs room for both rounds at once.
+- A picture keeps the permissions of the one that it replaces. A link of that name is replaced, or
+  refused if it leads out of the folder. What it leads to is left alone.
+- A kill, a power cut or a disk error at the moment that the pictures are put in place may leave a
+  puzzle with no X-ray. The first two may leave hidden drafts too, which the next run removes.

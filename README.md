@@ -51,8 +51,9 @@ They stop where that's turned into SVG or printed words, and they don't say that
 - No other move happens during a handoff, and each ends within the first 60% of the shuffle.
 - A run composes one round, from the options that you gave. Both pictures, the summary and the
   answer sheet are made from it unchanged, and the answer sheet only with `--answer`.
-- Those two pictures are all that's saved. The old X-ray is removed before the puzzle is replaced,
-  and the new one is saved only after that.
+- Those two pictures are all that's saved. Both are written in full, as drafts, before anything of
+  the old round is touched. Then the old X-ray is removed before the puzzle is replaced, and the new
+  one is put in place only after that. The files' names are only tested.
 - The scale that's worked out for the stage fits it on the table. Centering it is only tested.
 
 **Checked on every run,** with a proof that no round can skip the checks:
@@ -79,7 +80,7 @@ They stop where that's turned into SVG or printed words, and they don't say that
   and cover the keys, the X-ray's have to show them, and the captions have to fit.
 - Other tests check that an ordinary request can be met, that cups move only with their neighbors,
   and that a failing disk, a power cut or a second run never leaves a puzzle beside another round's
-  X-ray.
+  X-ray. A full disk or a read-only picture has to leave the folder as it was.
 
 `stet prove --thorough` and `stet test --thorough --scripts` run all of this. The two scripts that
 need Chromium are skipped, and say so, if it isn't on the PATH or named by `CHROME`. No other browser

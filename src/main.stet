@@ -72,27 +72,79 @@ claim before save_pictures(_, puzzle_svg, xray_svg) {
 fn puzzle_file(folder: Path) -> Path { "{folder}/puzzle.svg" }
 fn xray_file(folder: Path) -> Path { "{folder}/xray.svg" }
 
-// However this is interrupted, it never leaves a puzzle beside another round's X-ray.
+// Where each picture is written, before it takes its name.
+fn puzzle_draft(folder: Path) -> Path { "{folder}/.puzzle.svg.draft" }
+fn xray_draft(folder: Path) -> Path { "{folder}/.xray.svg.draft" }
+
+// If either picture can't be written, the folder keeps the round that it had. However this is
+// interrupted, it never leaves a puzzle beside another round's X-ray.
 fn save_pictures(folder: Path, puzzle_svg: Str, xray_svg: Str) {
+  claim never uses files except [
+    io.make_folders,
+    io.lock,
+    io.stat_no_follow,
+    io.open_to_write,
+    io.stage,
+    io.remove,
+    io.rename,
+  ]
+
+  claim before io.open_to_write(_, creates, _) { not creates }
+  claim before io.stage(path, contents, draft, _) {
+    (path == puzzle_file(folder) and contents == puzzle_svg.bytes and draft == puzzle_draft(folder))
+      or (path == xray_file(folder) and contents == xray_svg.bytes and draft == xray_draft(folder))
+  }
+
+  // Nothing of the old round is lost until all of the new one has been written.
+  claim before io.remove(path, is_durable) {
+    path == puzzle_draft(folder)
+      or path == xray_draft(folder)
+      or (path == xray_file(folder)
+        and is_durable
+        and io.stage(puzzle_file(folder), _, _, true) returned _
+        and io.stage(xray_file(folder), _, _, true) returned _
+        and not io.rename called)
+  }
+
   // The old X-ray is gone before the puzzle changes, and the new one comes only after it has.
-  claim never uses files except [io.make_folders, io.lock, io.remove, io.save]
-  claim before io.remove(path, is_durable) { path == xray_file(folder) and is_durable }
-  claim before io.save(path, contents, is_durable) {
+  claim before io.rename(from, to, is_durable) {
     is_durable
-      and if io.save called {
-        io.save returned _ and path == xray_file(folder) and contents == xray_svg.bytes
+      and if io.rename called {
+        io.rename returned _ and from == xray_draft(folder) and to == xray_file(folder)
       } else {
-        io.remove returned _ and path == puzzle_file(folder) and contents == puzzle_svg.bytes
+        io.remove(xray_file(folder), _) returned _
+          and from == puzzle_draft(folder)
+          and to == puzzle_file(folder)
       }
   }
 
-  claim if succeeds { io.save(xray_file(folder), _, _) returned _ }
+  claim if succeeds { io.rename(_, xray_file(folder), _) returned _ }
 
   io.make_folders(folder)
   _lock = io.lock("{folder}/")
-  io.remove(xray_file(folder))
-  io.save(puzzle_file(folder), puzzle_svg)
-  io.save(xray_file(folder), xray_svg)
+  check_not_protected(puzzle_file(folder))
+  check_not_protected(xray_file(folder))
+  remove_drafts(folder)  // A run that was killed may have left them.
+  {
+    io.stage(puzzle_file(folder), puzzle_svg, at: puzzle_draft(folder))
+    io.stage(xray_file(folder), xray_svg, at: xray_draft(folder))
+    io.remove(xray_file(folder))
+    io.rename(puzzle_draft(folder), puzzle_file(folder))
+    io.rename(xray_draft(folder), xray_file(folder))
+  } catch e {
+    remove_drafts(folder) catch _ {}  // The first failure is the one to report.
+    fail e
+  }
+}
+
+// A rename would replace even a file that this user may not write.
+fn check_not_protected(file: Path) {
+  if io.stat_no_follow(file)?.kind == :file { _ = io.open_to_write(file, create: false) }
+}
+
+fn remove_drafts(folder: Path) {
+  io.remove(puzzle_draft(folder), durable: false)
+  io.remove(xray_draft(folder), durable: false)
 }
 
 fn main() -> u8 {

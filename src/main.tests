@@ -107,14 +107,14 @@ test "a power cut never leaves a puzzle beside another round's X-ray"
     with Fs, Disk, FileInfo, FileControl = FakeDisk.new() {
   save_pictures("party", "old puzzle", "old X-ray")
 
-  changes = each(0..=20)
+  changes = each(0..=30)
   Disk.power_loss_after = changes
   var is_saved = true
   save_pictures("party", "new puzzle", "new X-ray") catch _ { is_saved = false }
   Disk.restart(each(0..10))
 
   if changes == 0 { expect not is_saved }
-  if changes == 20 { expect is_saved }
+  if changes == 30 { expect is_saved }
   match (saved_text("party/puzzle.svg"), saved_text("party/xray.svg")) {
     ("new puzzle", "new X-ray") => {}
     (puzzle, xray) => {
@@ -122,6 +122,10 @@ test "a power cut never leaves a puzzle beside another round's X-ray"
       expect (puzzle, xray) is ("old puzzle", "old X-ray" | "none") | ("new puzzle", "none")
     }
   }
+
+  // The next run isn't put off by what was left, and clears it away.
+  save_pictures("party", "next puzzle", "next X-ray")
+  expect io.list_names("party") == ["puzzle.svg", "xray.svg"]
 }
 
 test "a full disk leaves the earlier round's X-ray"
@@ -162,12 +166,10 @@ table Occupant | can_be_replaced: Bool {
   folder       | false
 }
 
-fn occupy(name: Str, occupant: Occupant) {
-  file: Path = "./{name}"
-  elsewhere: Path = "other/{name}"
-  io.make_folders("other")
-  io.save(elsewhere, "another {name}")
-  if occupant is :plain | :private | :read_only { io.save(file, "old {name}") }
+fn occupy(file: Path, occupant: Occupant) {
+  elsewhere: Path = "{file}.other"
+  io.save(elsewhere, "another picture")
+  if occupant is :plain | :private | :read_only { io.save(file, "an old picture") }
   match occupant {
     :nothing | :plain => {}
     :private => file_details.chmod(file, 0o600)
