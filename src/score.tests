@@ -33,3 +33,8 @@ test "handoffs, and moves away from the keys, don't count" {
   expect measure(round_of(5, [0], [:swap(0, 1), :swap(2, 4)]))
     == measure(round_of(5, [0], [:swap(0, 1)]))
 }
+
+test "cups that are closest between two ticks are scored as that close" {
+  // A swap of 15 ticks is halfway after seven and a half.
+  expect score_of_swap(15, 108.0).clearance.to_fixed(2) == "0.08"
+}
