@@ -1,4 +1,7 @@
+import random
+import ./choreography { draft }
 import ./helpers { round_of }
+import ./stage { Stage }
 
 fn score_of_swap(ticks: Int, gap: F64) -> Score {
   measure(round_of(3, [0], [:swap(0, 1)], ticks, gap)) else panic("the key moves")
@@ -37,4 +40,47 @@ test "handoffs, and moves away from the keys, don't count" {
 test "cups that are closest between two ticks are scored as that close" {
   // A swap of 15 ticks is halfway after seven and a half.
   expect score_of_swap(15, 108.0).clearance.to_fixed(2) == "0.08"
+}
+
+const frames_per_tick = 32
+
+// Where the picture has a cup, when it's played in slow motion.
+fn filmed(track: [Point]) -> List<(F64, F64)> {
+  List.filled_by((track.size - 1) * frames_per_tick, frame => {
+    (from, to) = (track[frame / frames_per_tick], track[frame / frames_per_tick + 1])
+    share = F64(frame % frames_per_tick) / F64(frames_per_tick)
+    (F64(from.x) + F64(to.x - from.x) * share, F64(from.y) + F64(to.y - from.y) * share)
+  })
+}
+
+fn filmed_clearance(tracks: [Track], place: Place) -> F64 {
+  own = filmed(tracks[place])
+  var gaps = List<F64>()
+  for other, track in tracks {
+    if other == place { continue }
+    for frame, (x, y) in filmed(track) { gaps.push((x - own[frame].0).hypot(y - own[frame].1)) }
+  }
+
+  ((gaps.min() else panic("there's a decoy")) - 100.0) / 100.0
+}
+
+type FewCups = Int where 2 <= it <= 7
+type Intensity = Int where 1 <= it <= 10
+
+test "the clearance is the least that any frame of the picture shows" (
+  cups: FewCups,
+  intensity: Intensity,
+  seed: u16,
+) {
+  var rng = random.new(seed)
+  round = draft(Stage(cups), cups, 80, F64(intensity), edit rng) else panic("it isn't too fast")
+  var clearances = List<F64>()
+  for beat in round.beats {
+    for place in beat.moves.flat_map(move => move.places()) {
+      clearances.push(filmed_clearance(beat.tracks, place))
+    }
+  }
+
+  score = measure(round) else panic("every cup has a key")
+  expect (score.clearance - clearances.sum() / F64(clearances.size)).abs() < 0.0001
 }

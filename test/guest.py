@@ -47,6 +47,30 @@ def cup_over(key, cups):
     return index
 
 
+def least_length(before, after):
+    """How short an offset gets, as it changes steadily from one to the other."""
+    low, high = 0, 1
+    for _ in range(60):
+        early, late = (2 * low + high) / 3, (low + 2 * high) / 3
+        if abs(before + (after - before) * early) < abs(before + (after - before) * late):
+            high = late
+        else:
+            low = early
+    return abs(before + (after - before) * low)
+
+
+def clearance_of(puzzle, begin, end, points):
+    """How near another cup comes, at any instant, to the one that goes through the points."""
+    step = (end - begin) / (len(points) - 1)
+    # At the end itself, each drawing of a cup is back at its own place.
+    frames = [puzzle.frame(min(begin + index * step, end - 1e-9)).cups for index in range(len(points))]
+    own = frames[0].index(points[0])
+    offsets = [[cup - cups[own] for index, cup in enumerate(cups) if index != own] for cups in frames]
+    steps = [pair for before, after in zip(offsets, offsets[1:]) for pair in zip(before, after)]
+    at_ticks = min(abs(before) for before, _ in steps)
+    return min(least_length(a, b) for a, b in steps if abs(a) - abs(a - b) <= at_ticks)
+
+
 def measure(puzzle, xray):
     """The average speed and clearance, as README.md defines them, of the moves that carry a key."""
     speeds, clearances = [], []
@@ -57,11 +81,7 @@ def measure(puzzle, xray):
             if puzzle.frame((begin + end) / 2).keys:
                 continue  # It's a handoff.
             speeds.append(sum(abs(a - b) for a, b in zip(points, points[1:])) / (end - begin) * 1000)
-            step = (end - begin) / (len(points) - 1)
-            clearances.append(min(
-                sorted(abs(cup - point) for cup in puzzle.frame(begin + index * step).cups)[1]
-                for index, point in enumerate(points)
-            ))
+            clearances.append(clearance_of(puzzle, begin, end, points))
     return fmean(speeds) / CUP_SIZE, fmean(clearances) / CUP_SIZE - 1
 
 
