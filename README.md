@@ -17,7 +17,7 @@ It prints the round's score, which gives nothing away:
     5 cups, 2 keys, 42 moves in 20 seconds, seed 42
     Difficulty 6.8
       speed 7.1: a key's cup covers 5.1 cup sizes a second
-      closeness 6.5: decoys pass 0.23 of a cup size from it
+      closeness 6.6: decoys pass 0.22 of a cup size from it
 
 | Option | Default | Meaning |
 |-|-|-|
@@ -27,13 +27,13 @@ It prints the round's score, which gives nothing away:
 | `-d`, `--difficulty` | 5 | from 1, slow and wide, to 10, fast and close |
 | `-p`, `--pause` | 10 | seconds for guesses |
 | `-o`, `--out` | this folder | where the two pictures go, replacing any that are there |
-| `-s`, `--seed` | random | the same seed and options make the same round |
+| `-s`, `--seed` | random | the same seed and options make the same round, in the same version |
 | `--answer` | | also print every move and the answer |
 
 The score is the average of two levels, measured on the moves that carry a key. Speed goes by equal
 factors from 1 at 2 cup sizes a second to 10 at 8. Closeness goes by equal steps from 1 when the
-nearest decoy passes 0.46 of a cup size away to 10 at 0.08. The number of cups and keys and the
-length aren't part of the score.
+nearest decoy passes 0.46 of a cup size away to 10 at 0.08. Any other cup is a decoy, even one that
+hides another key. The number of cups and keys and the length aren't part of the score.
 
 It exits with 1 if it finds no fair round, which can happen below about 6 seconds, or a little above
 that for an easy round with dozens of keys. It exits with 2 for a wrong option, and with 3 if it
@@ -73,7 +73,7 @@ They stop where that's turned into SVG or printed words, and they don't say that
 - test/guest.py plays the saved pictures at 60 frames a second, follows the cups by their positions
   alone, and has to reach the printed answer. It checks that the cups are identical and never
   overlap, how long the keys are shown, and that the X-ray agrees with the puzzle. It also measures
-  the score from the pictures, and follows the printed moves.
+  the score from the pictures, at every instant, and follows the printed moves.
 - test/playback.py checks that Chromium plays the pictures as that guest saw them.
 - test/screen.py takes screenshots in Chromium. The cups, keys and numbers have to be visible and on
   the table, and each key has to be the color that it's called. The puzzle's cups have to look alike

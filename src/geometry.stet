@@ -16,6 +16,28 @@ pub type Track = List<Point>
 
 pub fn Point.distance_to(self, other: Point) -> F64 { F64(dot(self, other, self, other)).sqrt() }
 
+// The least distance between two things that follow these tracks, which may be between ticks.
+pub fn closest_approach(a: [Point], b: [Point]) -> F64 {
+  require a.size == b.size, a.size >= 2
+
+  var least = F64.infinity()
+  for tick in 1..a.size {
+    // Their offset goes steadily from u to v, so its squared length follows a parabola.
+    uu = dot(a[tick - 1], b[tick - 1], a[tick - 1], b[tick - 1])
+    uv = dot(a[tick - 1], b[tick - 1], a[tick], b[tick])
+    vv = dot(a[tick], b[tick], a[tick], b[tick])
+    squared = if uv >= min(uu, vv) {
+      F64(min(uu, vv))  // It's lowest at one end of the tick.
+    } else {
+      F64(uu) - F64(uu - uv).powi(2) / F64(uu - 2 * uv + vv)
+    }
+
+    least = min(least, squared)
+  }
+
+  least.sqrt()
+}
+
 // The dot product of the offset from a to b and the offset from c to d.
 fn dot(a: Point, b: Point, c: Point, d: Point) -> Int {
   (b.x - a.x) * (d.x - c.x) + (b.y - a.y) * (d.y - c.y)

@@ -1,5 +1,5 @@
 // Measures how hard a round is, from the tracks that guests will see.
-import ./geometry { Point, Track, cup_size }
+import ./geometry { Point, Track, closest_approach, cup_size }
 import ./motion { ticks_per_second }
 import ./round { Round }
 import ./stage { Place }
@@ -55,8 +55,9 @@ fn speed_along(track: [Point]) -> F64 {
 fn clearance_around(tracks: [Track], place: Place) -> F64 {
   var nearest = F64.infinity()
   for other, decoy in tracks {
-    if other == place { continue }
-    for tick, at in tracks[place] { nearest = min(nearest, at.distance_to(decoy[tick])) }
+    if other != place {
+      nearest = min(nearest, closest_approach(tracks[place], decoy))
+    }
   }
 
   nearest / F64(cup_size) - 1.0
