@@ -23,3 +23,9 @@ test "the answer sheet numbers cups from 1, as the pictures do" {
 
     """
 }
+
+test "a level that rounds to zero has no minus sign" {
+  round = round_of(3, [0], [:swap(0, 1)])
+  text = summary(Puzzle { round, score: Score { speed: 1.71, clearance: 0.503 }, seed: 9 })
+  expect text.contains("speed 0.0:") and text.contains("closeness 0.0:")
+}
