@@ -25,6 +25,8 @@
 - A handoff goes to an empty cup, so there are none if every cup has a key. It lasts at least 0.8
   seconds, and ends within the first 60% of the shuffle, since it shows where its key is. A very short
   round may have none.
+- The scales for speed and closeness run on past 1 and 10, so the easiest and hardest rounds may have
+  a level such as -0.4 or 11.1.
 - Two cups can't make a three-way turn, so they only swap, feint and hand off.
 - The keys are shown for 2.5 seconds at the start, and half a second more for each key.
 - Keys are lettered from A. Their colors repeat after seven.

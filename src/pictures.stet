@@ -7,6 +7,7 @@ import ./geometry { Point }
 import ./keys
 import ./motion { lift_height, slide_track }
 import ./round { Round }
+import ./score { level_text }
 import ./stage { Stage }
 import ./svg { follow, placed, shown_for, shown_from, shown_until, tick_ms }
 
@@ -164,5 +165,5 @@ fn answer(round: Round) -> Text {
 }
 
 fn label(puzzle: Puzzle) -> Text {
-  "difficulty {puzzle.score.level().to_fixed(1)} · seed {puzzle.seed}"
+  "difficulty {level_text(puzzle.score.level())} · seed {puzzle.seed}"
 }

@@ -3,6 +3,7 @@ import ./composer { Puzzle }
 import ./keys
 import ./motion { ticks_per_second }
 import ./round { Round }
+import ./score { level_text }
 
 // This gives nothing away, so that the host can play too.
 pub fn summary(puzzle: Puzzle) -> Text {
@@ -13,9 +14,9 @@ pub fn summary(puzzle: Puzzle) -> Text {
   seconds = (round.ticks() / ticks_per_second).with_noun("second", "seconds")
   """
     {round.stage.cups()} cups, {key_count}, {move_count} in {seconds}, seed {puzzle.seed}
-    Difficulty {score.level().to_fixed(1)}
-      speed {score.speed_level().to_fixed(1)}: a key's cup covers {score.speed.to_fixed(1)} cup sizes a second
-      closeness {score.closeness_level().to_fixed(1)}: decoys pass {score.clearance.to_fixed(2)} of a cup size from it
+    Difficulty {level_text(score.level())}
+      speed {level_text(score.speed_level())}: a key's cup covers {score.speed.to_fixed(1)} cup sizes a second
+      closeness {level_text(score.closeness_level())}: decoys pass {score.clearance.to_fixed(2)} of a cup size from it
 
     """
 }

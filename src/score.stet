@@ -44,6 +44,9 @@ pub fn Score.closeness_level(self) -> F64 {
 
 pub fn Score.level(self) -> F64 { (@speed_level() + @closeness_level()) / 2.0 }
 
+// Without the rounding, a level just below zero would be written as -0.0.
+pub fn level_text(level: F64) -> Text { level.round_to(1).to_fixed(1) }
+
 fn speed_along(track: [Point]) -> F64 {
   var distance = 0.0
   for tick in 1..track.size { distance += track[tick - 1].distance_to(track[tick]) }
