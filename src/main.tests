@@ -29,6 +29,7 @@ test "the printed seed repeats the round" with scenarios {
 
 table Mistake | arguments: Str | message: Str {
   one_cup     | "-c 1"         | "has to be at least 2"
+  minus_cups  | "-c -1"        | "has to be at least 2"
   no_keys     | "-k 0"         | "has to be at least 1"
   many_keys   | "-c 3 -k 4"    | "there can't be more keys than cups"
   no_length   | "-l 0"         | "has to be at least 1"
