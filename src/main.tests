@@ -47,6 +47,16 @@ test "a wrong option is refused" with scenarios {
   })
 }
 
+test "any number that's too small is refused with the least that's allowed" (below: u32)
+    with scenarios {
+  (option, least) = each(("--cups", 2), ("--keys", 1), ("--length", 1), ("--pause", 1))
+  with_tool(() => {
+    result = run_command("{option} {least - 1 - Int(below)}")
+    expect result.exit_code == 2 and result.stderr.contains(option)
+    expect result.stderr.contains("has to be at least {least}")
+  })
+}
+
 test "a round that can't be made is refused" with scenarios {
   with_tool(() => {
     expect run_command("-c 9 -k 9 -l 1 -d 1") == CommandResult {
