@@ -4,8 +4,10 @@ import ./composer { Difficulty, Request, TooShort, compose }
 import ./pictures
 import ./report
 
-type Cups = u32 where it >= 2, "has to be at least 2"
-type Count = u32 where it >= 1, "has to be at least 1"
+// These aren't u32s, since a negative number would then be refused with advice to try 0.
+type Bounded = Int where it <= 4_294_967_295, "is too large"
+type Cups = Bounded where it >= 2, "has to be at least 2"
+type Count = Bounded where it >= 1, "has to be at least 1"
 
 // Makes a round of Follow the Hidden Key, as puzzle.svg and xray.svg.
 data Options {

@@ -27,15 +27,16 @@ test "the printed seed repeats the round" with scenarios {
   })
 }
 
-table Mistake | arguments: Str | message: Str {
-  one_cup     | "-c 1"         | "has to be at least 2"
-  minus_cups  | "-c -1"        | "has to be at least 2"
-  no_keys     | "-k 0"         | "has to be at least 1"
-  many_keys   | "-c 3 -k 4"    | "there can't be more keys than cups"
-  no_length   | "-l 0"         | "has to be at least 1"
-  no_pause    | "-p 0"         | "has to be at least 1"
-  too_easy    | "-d 0"         | "has to be from 1 to 10"
-  too_hard    | "-d 11"        | "has to be from 1 to 10"
+table Mistake | arguments: Str  | message: Str {
+  one_cup     | "-c 1"          | "has to be at least 2"
+  minus_cups  | "-c -1"         | "has to be at least 2"
+  no_keys     | "-k 0"          | "has to be at least 1"
+  many_keys   | "-c 3 -k 4"     | "there can't be more keys than cups"
+  no_length   | "-l 0"          | "has to be at least 1"
+  no_pause    | "-p 0"          | "has to be at least 1"
+  huge_pause  | "-p 4294967296" | "is too large"
+  too_easy    | "-d 0"          | "has to be from 1 to 10"
+  too_hard    | "-d 11"         | "has to be from 1 to 10"
 }
 
 test "a wrong option is refused" with scenarios {
