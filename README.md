@@ -48,12 +48,14 @@ They stop where that's turned into SVG or printed words, and they don't say that
 - No move loses a key, adds one or leaves two under one cup.
 - A key travels with its cup, unless it's handed off. The cups end where the listed moves say, so
   the answer follows from either. What each kind of move means is only tested.
+- No cup is in two moves at once, and a cup that isn't in one stands still.
 - No other move happens during a handoff, and each ends within the first 60% of the shuffle.
 - A run composes one round, from the options that you gave. Both pictures, the summary and the
   answer sheet are made from it unchanged, and the answer sheet only with `--answer`.
-- Those two pictures are all that's saved. Both are written in full, as drafts, before anything of
-  the old round is touched. Then the old X-ray is removed before the puzzle is replaced, and the new
-  one is put in place only after that. The files' names are only tested.
+- Those two pictures are all that's saved, and they go to `--out` if it's given. Both are written in
+  full, as drafts, before anything of the old round is touched. Then the old X-ray is removed before
+  the puzzle is replaced, and the new one is put in place only after that. The files' names are only
+  tested.
 - The scale that's worked out for the stage fits it on the table. Centering it is only tested.
 
 **Checked on every run,** with a proof that no round can skip the checks:

@@ -42,6 +42,17 @@ pub type Beat {
     @ends[place] == place or any move in @moves { move.involves(place) }
   }
 
+  // A cup that isn't in a move stands still throughout, which is how the pictures draw it.
+  claim every place in 0..@tracks.size {
+    (any move in @moves { move.involves(place) })
+      or every at in @tracks[place] { at == @stage.spots[place] }
+  }
+
+  // No cup is in two moves, so reading them one after another gives the same answer.
+  claim every a in 0..@moves.size, b in 0..a, place in 0..@tracks.size {
+    not (@moves[a].involves(place) and @moves[b].involves(place))
+  }
+
   // Nothing else happens during a handoff, so nothing can cover the key or distract from it.
   claim every move in @moves {
     if move is :handoff(_, _) { @moves.size == 1 }

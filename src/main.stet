@@ -63,12 +63,18 @@ claim before report.answer_sheet(told) {
     and any cli.read<Options>(_, _, _, _, _) returned options { options.answer }
 }
 
-// Those pictures are all that it saves.
+// Those pictures are all that it saves, and they go where the host asked.
 claim never uses files except [save_pictures]
 
 claim before save_pictures(_, puzzle_svg, xray_svg) {
   (any pictures.puzzle_svg(_, _) returned drawn { puzzle_svg == drawn })
     and any pictures.xray_svg(_) returned drawn { xray_svg == drawn }
+}
+
+claim before save_pictures(folder, _, _) {
+  any cli.read<Options>(_, _, _, _, _) returned options {
+    if options.out is some(out) { folder == out.path() }
+  }
 }
 
 fn puzzle_file(folder: Path) -> Path { "{folder}/puzzle.svg" }

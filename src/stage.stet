@@ -67,6 +67,9 @@ pub fn Stage.places(self) -> List<Place> { List.filled_by(@cups(), place => plac
 // The bottom right corner of the box around the spots. Its top left corner is the origin.
 pub fn Stage.far_corner(self) -> Point {
   claim result.x >= 0 and result.y >= 0
+  claim every at in @spots { at.x <= result.x and at.y <= result.y }
+  claim result.x == 0 or any at in @spots { at.x == result.x }
+  claim result.y == 0 or any at in @spots { at.y == result.y }
 
   var corner = Point { x: 0, y: 0 }
   for at in @spots {
