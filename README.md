@@ -45,6 +45,7 @@ The proofs are about the round: where each cup and key is, 40 times a second, du
 They stop where that's turned into SVG or printed words, and they don't say that a round is found.
 
 **Proved:**
+- The round has the cups, keys and length that you asked for.
 - No move loses a key, adds one or leaves two under one cup.
 - A key travels with its cup, unless it's handed off. The cups end where the listed moves say, so
   the answer follows from either. What each kind of move means is only tested.
@@ -66,8 +67,7 @@ They stop where that's turned into SVG or printed words, and they don't say that
 - A handoff lasts at least 0.8 seconds. Its key doesn't jump or touch a third cup, and at some
   moment it's clear of every cup. At all other times a key is under exactly one cup.
 - No cup or key strays outside the room that the scale allows for.
-- The round has the cups, keys and length that you asked for, and every key's cup moves after the
-  key was last seen.
+- Every key's cup is in a swap, a turn or a feint after the key was last seen.
 - The puzzle's score is the one that was measured on its round, and on the scale above it's within
   0.25 of your difficulty. Measuring the speed and the closeness is only tested.
 

@@ -51,6 +51,6 @@ test "a key can be handed off to any neighbor" {
   stage = Stage(24)
   expect stage.neighbors(10).size == 6
 
-  var beat = Beat(stage, each(32, 33, 34, 35, 60, 200))
+  var beat = Beat(stage, each(32..=200))
   expect beat.add(:handoff(10, each(stage.neighbors(10))), wide)
 }

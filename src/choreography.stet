@@ -63,6 +63,11 @@ pub spec fn hands_off_early(beats: [Beat], ticks: Int) -> Bool {
 pub fn draft(stage: Stage, keys: Size, ticks: Int, intensity: F64, edit rng: Rng) -> Round? {
   require keys <= stage.cups(), ticks >= 1
   claim if result is some(round) { hands_off_early(round.beats, ticks) }
+  claim if result is some(round) {
+    round.stage == stage
+      and round.hidings[0].size == keys
+      and round.beats.sum(beat => beat.ticks) == ticks
+  }
 
   manner = Manner(intensity, edit rng)
   var round = Round(stage, rng.sample(stage.places(), keys))
@@ -70,12 +75,13 @@ pub fn draft(stage: Stage, keys: Size, ticks: Int, intensity: F64, edit rng: Rng
   var now = 0, shuffles_to_handoff = rng.between(2, 4)
   while now < ticks {
     invariant now == round.beats.sum(beat => beat.ticks) and hands_off_early(round.beats, ticks)
+    invariant now <= ticks and round.stage == stage and round.hidings[0].size == keys
 
     length = beat_length(ticks - now, manner.pace, edit rng)
     handoff_length = max(length, shortest_handoff)
     is_early = (now + handoff_length) * 100 <= ticks * handoff_deadline_percent
     if shuffles_to_handoff <= 0 and is_early and keys < stage.cups() {
-      round.add(try handoff_beat(round, handoff_length, edit rng))
+      round.add(handoff_beat(round, handoff_length, edit rng))
       now += handoff_length
       shuffles_to_handoff = rng.between(5, 9)
     } else {
@@ -147,8 +153,8 @@ fn propose_move(beat: Beat, leader: Place, manner: Manner, edit rng: Rng) -> Mov
   :swap(leader, partner)
 }
 
-fn handoff_beat(round: Round, ticks: Int, edit rng: Rng) -> Beat? {
-  claim if result is some(beat) { beat.ticks == ticks }
+fn handoff_beat(round: Round, ticks: Int, edit rng: Rng) -> Beat {
+  claim result.ticks == ticks
 
   handoffs = round.answer().flat_map(from => {
     empty = round.stage.neighbors(from).filter(to => round.can_hand_off(from, to))
@@ -158,5 +164,9 @@ fn handoff_beat(round: Round, ticks: Int, edit rng: Rng) -> Beat? {
   move = rng.choice(handoffs) else panic("some key is next to an empty cup")
 
   var beat = Beat(round.stage, ticks)
-  if beat.add(move, Style { gap: 0.0, is_clockwise: true }) { beat } else { none }
+  if not beat.add(move, Style { gap: 0.0, is_clockwise: true }) {
+    panic("a key can always be handed to a neighbor")
+  }
+
+  beat
 }

@@ -48,9 +48,12 @@ pub fn compose(request: Request, seed: Int) -> Puzzle {
   for _ in 0..attempts {
     ticks = request.seconds * ticks_per_second
     round = draft(stage, request.keys, ticks, intensity, edit rng) else continue
+    if not is_within_leeway(round) { panic("no move swings wider than the leeway") }
+
     score = measure(round) else continue
-    puzzle = Puzzle { round, score, seed }
-    if is_as_asked(puzzle, request) { return puzzle }
+    if (score.level() - target).abs() <= tolerance and has_no_giveaway(round) {
+      return Puzzle { round, score, seed }
+    }
 
     // Some of the miss is luck, so correct only half of it, and stay near the target.
     intensity = (intensity + (target - score.level()) / 2.0).clamp(target - 2.0, target + 2.0)
@@ -92,16 +95,6 @@ spec fn stays_near(track: [Point], corner: Point) -> Bool {
   every at in track {
     -80 <= at.x <= corner.x + 80 and -80 <= at.y <= corner.y + 80
   }
-}
-
-fn is_as_asked(puzzle: Puzzle, request: Request) -> Bool {
-  round = puzzle.round
-  round.stage.cups() == request.cups
-    and round.start().size == request.keys
-    and round.ticks() == request.seconds * ticks_per_second
-    and (puzzle.score.level() - F64(request.difficulty)).abs() <= tolerance
-    and has_no_giveaway(round)
-    and is_within_leeway(round)
 }
 
 fn is_within_leeway(round: Round) -> Bool {

@@ -53,3 +53,9 @@ test "cups that swing too wide would leave the table" {
   expect is_within_leeway(round_of(2, [0], [:swap(0, 1), :handoff(1, 0)], gap: 160.0))
   expect not is_within_leeway(round_of(2, [0], [:swap(0, 1)], gap: 162.0))
 }
+
+test "no draft swings too wide, at any intensity that might be tried" (cups: FewCups, seed: Int) {
+  var rng = random.new(seed)
+  round = draft(Stage(cups), 1, 600, F64(each(-1..=12)), edit rng)
+  if round is some(drafted) { expect is_within_leeway(drafted) }
+}
