@@ -7,6 +7,17 @@
   the puzzle's source, and a host shouldn't hand the file to a guest who would read it.
 - **How much may cups overlap?** Not at all, which is the safe reading. A hard round has near misses.
 - **May two keys share a cup?** No, so there can't be more keys than cups.
+- **Should cups and length have a limit?** The spec gives none, so anything up to 4,294,967,295 is
+  tried. At 300 cups the numbers are about 5 pixels high on a 1280 by 720 screen. Time grows with
+  the square of the cups, to a minute at 4,000, and a request for billions of cups or seconds takes
+  memory until it's killed. The alternative is to refuse more than, say, 500 cups or an hour.
+- **Does every round need every kind of move?** It's taken that it doesn't. At difficulty 1 with five
+  cups, a third of 15-second rounds have no feint, and two thirds of 10-second ones no handoff. With
+  two cups for 6 seconds, the key ends where it began two times in three. The alternative is to
+  insist on each kind, and refuse more short rounds.
+- **May guests see the seed?** It's under the puzzle, so that the host can make the round again. A
+  guest who has the program could use it to print the answer. The alternative is to show it only in
+  the X-ray and the summary.
 
 ## Rules that must always hold
 1. Each key is under exactly one cup, or I can see it passing between two.
@@ -16,6 +27,7 @@
 5. The round is as long and as hard as I asked for, or I'm told that it can't be made.
 6. The X-ray replays the same round as the puzzle beside it.
 7. The cups and keys stay on the table, and no caption is cut off.
+8. If there's no room or no permission to save a new round, I still have the old one.
 
 ## Other rules
 - Cups stand in staggered rows, and move only with their neighbors. A cup's number is that of the
@@ -23,8 +35,8 @@
 - Swaps, turns and feints are chosen without looking at the keys, so some move only decoys. Harder
   rounds have more feints, and more moves at once.
 - A handoff goes to an empty cup, so there are none if every cup has a key. It lasts at least 0.8
-  seconds, and ends within the first 60% of the shuffle, since it shows where its key is. A very short
-  round may have none.
+  seconds, and ends within the first 60% of the shuffle, since it shows where its key is. A short
+  round may have none, and so may an easy one of under about 15 seconds.
 - The scales for speed and closeness run on past 1 and 10, so the easiest and hardest rounds may have
   a level such as -0.4 or 11.1.
 - Two cups can't make a three-way turn, so they only swap, feint and hand off.
@@ -32,8 +44,7 @@
 - Keys are lettered from A. Their colors repeat after seven.
 - The last headline lists the answer for up to five keys. With more, the lifted cups show it.
 - A headline that's too long for the picture is set in smaller letters.
-- If either picture can't be written, as on a full disk or over a read-only file, the folder keeps
-  the round that it had. So the disk needs room for both rounds at once.
+- A read-only picture isn't replaced. To replace a round, the disk needs room for both at once.
 - A picture keeps the permissions of the one that it replaces. A link of that name is replaced, or
   refused if it leads out of the folder. What it leads to is left alone.
 - A kill, a power cut or a disk error at the moment that the pictures are put in place may leave a
