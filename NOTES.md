@@ -11,9 +11,9 @@
   tried. At 300 cups the numbers are about 5 pixels high on a 1280 by 720 screen. Time grows with
   the square of the cups, to a minute at 4,000, and a request for billions of cups or seconds takes
   memory until it's killed. The alternative is to refuse more than, say, 500 cups or an hour.
-- **Does every round need every kind of move?** It's taken that it doesn't. At difficulty 1 with five
-  cups, a third of 15-second rounds have no feint, and two thirds of 10-second ones no handoff. With
-  two cups for 6 seconds, the key ends where it began two times in three. The alternative is to
+- **Does every round need every kind of move?** It's taken that it doesn't. At difficulty 1 with
+  five cups, a third of 15-second rounds have no feint, and two thirds of 10-second ones no handoff.
+  With two cups for 6 seconds, the key ends where it began two times in three. The alternative is to
   insist on each kind, and refuse more short rounds.
 - **May guests see the seed?** It's under the puzzle, so that the host can make the round again. A
   guest who has the program could use it to print the answer. The alternative is to show it only in
@@ -27,7 +27,7 @@
 5. The round is as long and as hard as I asked for, or I'm told that it can't be made.
 6. The X-ray replays the same round as the puzzle beside it.
 7. The cups and keys stay on the table, and no caption is cut off.
-8. If there's no room or no permission to save a new round, I still have the old one.
+8. If a full disk or a read-only picture stops a new round being saved, I still have the old one.
 
 ## Other rules
 - Cups stand in staggered rows, and move only with their neighbors. A cup's number is that of the
@@ -37,8 +37,8 @@
 - A handoff goes to an empty cup, so there are none if every cup has a key. It lasts at least 0.8
   seconds, and ends within the first 60% of the shuffle, since it shows where its key is. A short
   round may have none, and so may an easy one of under about 15 seconds.
-- The scales for speed and closeness run on past 1 and 10, so the easiest and hardest rounds may have
-  a level such as -0.4 or 11.1.
+- The scales for speed and closeness run on past 1 and 10, so the easiest and hardest rounds may
+  have a level such as -0.4 or 11.1.
 - Two cups can't make a three-way turn, so they only swap, feint and hand off.
 - The keys are shown for 2.5 seconds at the start, and half a second more for each key.
 - Keys are lettered from A. Their colors repeat after seven.
@@ -48,4 +48,4 @@
 - A picture keeps the permissions of the one that it replaces. A link of that name is replaced, or
   refused if it leads out of the folder. What it leads to is left alone.
 - A kill, a power cut or a disk error at the moment that the pictures are put in place may leave a
-  puzzle with no X-ray. The first two may leave hidden drafts too, which the next run removes.
+  puzzle with no X-ray. Any hidden drafts that it leaves are removed by the next run.
