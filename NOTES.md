@@ -1,28 +1,12 @@
 # Notes
 
 ## Open questions about the spec
-- **Is the length a time or a number of moves?** It's taken as the seconds of shuffling, since a host
-  plans by the clock. A harder round fits more moves into the same time.
-- **Does the puzzle give the answer after its pause?** It does: the cups lift. So the answer is in
-  the puzzle's source, and a host shouldn't hand the file to a guest who would read it.
-- **How much may cups overlap?** Not at all, which is the safe reading. A hard round has near misses.
-- **May two keys share a cup?** No, so there can't be more keys than cups.
-- **Should cups and length have a limit?** The spec gives none, so anything up to 4,294,967,295 is
-  tried. At 300 cups the numbers are about 5 pixels high on a 1280 by 720 screen. Time grows with
-  the square of the cups, to a minute at 4,000, and a request for billions of cups or seconds takes
-  memory until it's killed. The alternative is to refuse more than, say, 500 cups or an hour.
-- **Does every round need every kind of move?** It's taken that it doesn't. At difficulty 1 with
-  five cups, a third of 15-second rounds have no feint, and two thirds of 10-second ones no handoff.
-  With two cups for 6 seconds, the key ends where it began two times in three. The alternative is to
-  insist on each kind, and refuse more short rounds.
-- **May guests see the seed?** It's under the puzzle, so that the host can make the round again. A
-  guest who has the program could use it to print the answer. The alternative is to show it only in
-  the X-ray and the summary.
+None.
 
 ## Rules that must always hold
-1. Each key is under exactly one cup, or I can see it passing between two.
+1. Each key is under exactly one cup, or I can see it passing between two. Two keys never share a cup.
 2. If I follow the moves that I'm shown, I get the answer.
-3. Cups never overlap or jump, so I can always tell which is which.
+3. Cups never overlap at all, and never jump, so I can always tell which is which.
 4. A cup looks the same whether or not it hides a key.
 5. The round is as long and as hard as I asked for, or I'm told that it can't be made.
 6. The X-ray replays the same round as the puzzle beside it.
@@ -30,6 +14,10 @@
 8. If a full disk or a read-only picture stops a new round being saved, I still have the old one.
 
 ## Other rules
+- The length is in seconds of shuffling. A harder round fits more moves into the same time.
+- The puzzle lifts the cups after its pause. So the answer is in its source, and a host shouldn't
+  hand the file to a guest who would read it.
+- A round needn't have every kind of move.
 - Cups stand in staggered rows, and move only with their neighbors. A cup's number is that of the
   place where it's standing, in reading order.
 - Swaps, turns and feints are chosen without looking at the keys, so some move only decoys. Harder

@@ -35,6 +35,8 @@ factors from 1 at 2 cup sizes a second to 10 at 8. Closeness goes by equal steps
 nearest decoy passes 0.46 of a cup size away to 10 at 0.08. Any other cup is a decoy, even one that
 hides another key. The number of cups and keys and the length aren't part of the score.
 
+A short, easy round may have no handoff or feint. Two cups for under 10 seconds can be easy to guess.
+
 It exits with 1 if it finds no fair round, which can happen below about 6 seconds, or a little above
 that for an easy round with dozens of keys. It exits with 2 for a wrong option, and with 3 if it
 can't write.
