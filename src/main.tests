@@ -31,6 +31,9 @@ table Mistake | arguments: Str  | message: Str {
   one_cup     | "-c 1"          | "has to be at least 2"
   minus_cups  | "-c -1"         | "has to be at least 2"
   no_keys     | "-k 0"          | "has to be at least 1"
+  many_cups   | "-c 51"         | "--cups must be at most 50"
+  too_long    | "-l 601"        | "--length must be at most 600"
+  long_pause  | "-p 601"        | "--pause must be at most 600"
   many_keys   | "-c 3 -k 4"     | "there can't be more keys than cups"
   no_length   | "-l 0"          | "has to be at least 1"
   no_pause    | "-p 0"          | "has to be at least 1"
