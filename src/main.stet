@@ -44,6 +44,13 @@ claim before compose(request, seed) {
   }
 }
 
+// No work is begun on a request that's too large, so there's nothing to save over the old round.
+claim before compose(request, _) {
+  request.cups <= 50
+    and request.seconds <= 600
+    and any cli.read<Options>(_, _, _, _, _) returned options { options.pause <= 600 }
+}
+
 // Both pictures, the summary and the answer sheet are made from that round, unchanged.
 claim before pictures.puzzle_svg(drawn, pause) {
   (any compose(_, _) returned puzzle { identical(drawn, puzzle) })
