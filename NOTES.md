@@ -12,6 +12,7 @@ None.
 6. The X-ray replays the same round as the puzzle beside it.
 7. The cups and keys stay on the table, and no caption is cut off.
 8. If a full disk or a read-only picture stops a new round being saved, I still have the old one.
+9. A request that's too large is refused at once, and my old round stays as it was.
 
 ## Other rules
 - The length is in seconds of shuffling. A harder round fits more moves into the same time.

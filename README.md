@@ -21,11 +21,11 @@ It prints the round's score, which gives nothing away:
 
 | Option | Default | Meaning |
 |-|-|-|
-| `-c`, `--cups` | 5 | 2 or more |
+| `-c`, `--cups` | 5 | from 2 to 50 |
 | `-k`, `--keys` | 1 | from 1 to the number of cups |
-| `-l`, `--length` | 15 | seconds of shuffling |
+| `-l`, `--length` | 15 | seconds of shuffling, up to 600 |
 | `-d`, `--difficulty` | 5 | from 1, slow and wide, to 10, fast and close |
-| `-p`, `--pause` | 10 | seconds for guesses |
+| `-p`, `--pause` | 10 | seconds for guesses, up to 600 |
 | `-o`, `--out` | this folder | where the two pictures go, replacing any that are there |
 | `-s`, `--seed` | random | the same seed and options make the same round, in the same version |
 | `--answer` | | also print every move and the answer |
@@ -48,6 +48,8 @@ They stop where that's turned into SVG or printed words, and they don't say that
 
 **Proved:**
 - The round has the cups, keys and length that you asked for.
+- No round is composed or saved for more than 50 cups, or for a length or a pause over 600 seconds.
+  The message and the exit code are only tested.
 - No move loses a key, adds one or leaves two under one cup.
 - A key travels with its cup, unless it's handed off. The cups end where the listed moves say, so
   the answer follows from either. What each kind of move means is only tested.

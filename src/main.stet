@@ -4,18 +4,22 @@ import ./composer { Difficulty, Request, TooShort, compose }
 import ./pictures
 import ./report
 
+const most_cups = 50
+const most_seconds = 600
+
 // These aren't u32s, since a negative number would then be refused with advice to try 0.
-type Bounded = Int where it <= 4_294_967_295, "is too large"
-type Cups = Bounded where it >= 2, "has to be at least 2"
-type Count = Bounded where it >= 1, "has to be at least 1"
+type Count = Int where it >= 1, "has to be at least 1"
+type Seconds = Count where it <= most_seconds
+type Several = Int where it >= 2, "has to be at least 2"
+type Cups = Several where it <= most_cups
 
 // Makes a round of Follow the Hidden Key, as puzzle.svg and xray.svg.
 data Options {
   cups: Cups = 5,              // how many cups
   keys: Count = 1,             // how many keys
-  length: Count = 15,          // how long the cups are shuffled for
+  length: Seconds = 15,        // how long the cups are shuffled for
   difficulty: Difficulty = 5,  // from 1, slow and wide, to 10, fast and close
-  pause: Count = 10,           // how long guests have to guess
+  pause: Seconds = 10,         // how long guests have to guess
   out: cli.File?,              // where to write, in place of this folder
   seed: Int?,                  // repeats an earlier round
   answer: Bool,                // also print the moves and the answer

@@ -37,7 +37,7 @@ table Mistake | arguments: Str  | message: Str {
   many_keys   | "-c 3 -k 4"     | "there can't be more keys than cups"
   no_length   | "-l 0"          | "has to be at least 1"
   no_pause    | "-p 0"          | "has to be at least 1"
-  huge_pause  | "-p 4294967296" | "is too large"
+  huge_pause  | "-p 4294967296" | "--pause must be at most 600"
   too_easy    | "-d 0"          | "has to be from 1 to 10"
   too_hard    | "-d 11"         | "has to be from 1 to 10"
 }
@@ -58,6 +58,27 @@ test "any number that's too small is refused with the least that's allowed" (bel
     result = run_command("{option} {least - 1 - Int(below)}")
     expect result.exit_code == 2 and result.stderr.contains(option)
     expect result.stderr.contains("has to be at least {least}")
+  })
+}
+
+test "any number that's too large is refused at once, and the old round stays" (above: u32)
+    with scenarios {
+  (option, most) = each(("--cups", 50), ("--length", 600), ("--pause", 600))
+  with_tool(() => {
+    write_file("puzzle.svg", "old puzzle")
+    write_file("xray.svg", "old X-ray")
+    result = run_command("{option} {most + 1 + Int(above)}")
+    expect result.exit_code == 2 and result.stdout == ""
+    expect result.stderr.contains("{option} must be at most {most} ")
+    expect read_file("puzzle.svg") == "old puzzle" and read_file("xray.svg") == "old X-ray"
+  })
+}
+
+test "the help gives each limit" with scenarios {
+  (option, most) = each(("--cups", 50), ("--length", 600), ("--pause", 600))
+  with_tool(() => {
+    help = run_command("--help").stdout
+    expect help.lines().any(line => line.contains(option) and line.contains("(at most {most})"))
   })
 }
 

@@ -24,12 +24,15 @@ expect_text out 'The blue key B ends under cup'
 test -s puzzle.svg
 test -s xray.svg
 
-# Far more cups, and a far longer round, than any party needs.
-expect_exit 0 "$PROGRAM" --cups 300 --keys 30 --length 20 --difficulty 10 --seed 1 --out wide
-expect_text wide/puzzle.svg '>300</text>'
-expect_exit 0 "$PROGRAM" --length 3600 --difficulty 10 --seed 1 --out long
-expect_text out 'in 3,600 seconds'
-expect_text long/xray.svg '</svg>'
+# The largest round is made within 10 seconds.
+expect_exit 0 timeout 10 "$PROGRAM" --cups 50 --keys 50 --length 600 --pause 600 --difficulty 10 --seed 1
+expect_text out 'in 600 seconds'
+expect_text puzzle.svg '>50</text>'
+expect_text xray.svg '</svg>'
+
+expect_exit 2 timeout 10 "$PROGRAM" --cups 4000000000 --out huge
+expect_text err '--cups must be at most 50'
+test ! -e huge
 
 expect_exit 2 "$PROGRAM" --cups 3 --keys 4
 expect_text err 'more keys than cups'

@@ -164,8 +164,8 @@ with chromium() as browser:
     requests = [Request(2, 1, 10, 1, seed=1), Request(5, 2, 8, 6, seed=2), Request(12, 8, 6, 10, seed=3)]
     assert sum(check(browser, request) for request in requests) >= 2
 
-    # Five answers of three digits each once made a headline that was wider than the picture.
-    assert min(map(int, make_round(Request(400, 5, 6, 10, seed=2)).answer.values())) >= 100
+    # Five answers of two digits each make the longest headline.
+    assert min(map(int, make_round(Request(50, 5, 6, 10, seed=1)).answer.values())) >= 10
     for path in ("puzzle.svg", "xray.svg"):
         browser.open(path)
         check_captions(browser, range(10, 20_000, 500))
