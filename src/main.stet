@@ -166,8 +166,20 @@ fn remove_drafts(folder: Path) {
   io.remove(xray_draft(folder), durable: false)
 }
 
+// Of a number that's too long for an Int, cli only says that it's out of range.
+fn with_limits(mistake: cli.Error) -> cli.Error {
+  if not "{mistake}".contains("is out of range") { return mistake }
+  (least, most) = match "{mistake.name}" {
+    "--cups" => (2, most_cups)
+    "--length" | "--pause" => (1, most_seconds)
+    else => return mistake
+  }
+
+  cli.invalid("hidden-key", "{mistake.name} has to be from {least} to {most}")
+}
+
 fn main() -> u8 {
-  options = cli.read<Options>("hidden-key") catch e { return cli.report(e) }
+  options = cli.read<Options>("hidden-key") catch e { return cli.report(with_limits(e)) }
   request = Request {
     cups: options.cups,
     keys: options.keys,

@@ -74,6 +74,17 @@ test "any number that's too large is refused at once, and the old round stays" (
   })
 }
 
+test "a number with too many digits to read is refused with the limits too" with scenarios {
+  (option, limits) = each(("--cups", "2 to 50"), ("--length", "1 to 600"), ("--pause", "1 to 600"))
+  digits = each("9223372036854775808", "555555555555555555555555", "-555555555555555555555555")
+  with_tool(() => {
+    expect run_command("{option} {digits}") == CommandResult {
+      exit_code: 2,
+      stderr: "hidden-key: {option} has to be from {limits} (see --help)\n",
+    }
+  })
+}
+
 test "the help gives each limit" with scenarios {
   (option, most) = each(("--cups", 50), ("--length", 600), ("--pause", 600))
   with_tool(() => {
