@@ -41,6 +41,26 @@ test "a key that sits still after it was seen is a giveaway" {
   expect has_no_giveaway(round_of(4, [0], [:handoff(0, 1), :swap(0, 1)]))
 }
 
+// How many swaps and turns the key's cup has been in since the key was last seen.
+fn moves_to_follow(round: Round, key: Int) -> Int {
+  var count = 0
+  for n, beat in round.beats {
+    match beat.moves.first_where(move => move.involves(round.hidings[n][key])) {
+      some(:swap(_, _) | :turn(_, _, _)) => count += 1
+      some(:handoff(_, _)) => count = 0
+      some(:feint(_, _)) | none => {}
+    }
+  }
+
+  count
+}
+
+test "a round isn't won by looking away after its last handoff" {
+  (cups, seed) = each((9, 24), (5, 17))
+  round = compose(Request { cups, keys: 1, seconds: 15, difficulty: 1 }, seed).round
+  expect moves_to_follow(round, 0) >= 1
+}
+
 // So few beats fit that one more or less changes the speed by a whole level. Two cups for seven
 // seconds once fell between the two.
 test "a short, easy round with few cups can be made" {
