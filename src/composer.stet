@@ -39,6 +39,10 @@ pub fn compose(request: Request, seed: Int) -> Puzzle {
     every key in 0..request.keys { moves_after_it_is_seen(result.round, key) }
   }
 
+  claim if succeeds {
+    every key in 0..request.keys { leaves_where_it_was_seen(result.round, key) }
+  }
+
   claim if succeeds { hands_off_early(result.round.beats, request.seconds * 40) }
   claim if succeeds { stays_on_table(result.round) }
 
@@ -69,12 +73,24 @@ spec fn documented_level(score: Score) -> F64 {
   (speed + closeness) / 2.0
 }
 
-// The key's cup is in a move, and neither that move nor any later one lifts it.
+// The key's cup is in a swap or a turn after the key was last seen.
 spec fn moves_after_it_is_seen(round: Round, key: Int) -> Bool {
   any n in 0..round.beats.size {
-    round.beats[n].involves(round.hidings[n][key])
-      and every later in n..round.beats.size { not is_lifted(round, later, key) }
+    stays_hidden_from(round, n, key) and any move in round.beats[n].moves {
+      move is :swap(_, _) | :turn(_, _, _) and move.involves(round.hidings[n][key])
+    }
   }
+}
+
+// Whatever the moves are called, a guest who looks away misses the key going somewhere else.
+spec fn leaves_where_it_was_seen(round: Round, key: Int) -> Bool {
+  any n in 0..round.beats.size {
+    stays_hidden_from(round, n, key) and round.hidings[n + 1][key] != round.hidings[n][key]
+  }
+}
+
+spec fn stays_hidden_from(round: Round, n: Int, key: Int) -> Bool {
+  every later in n..round.beats.size { not is_lifted(round, later, key) }
 }
 
 spec fn is_lifted(round: Round, n: Int, key: Int) -> Bool {

@@ -14,6 +14,7 @@ test "any ordinary request is met" (
   round = compose(request, seed).round
   expect round.stage.cups() == cups and round.answer().size == request.keys
   expect round.ticks() == seconds * 40
+  for key in 0..request.keys { expect moves_to_follow(round, key) >= 1 }
 
   score = measure(round) else panic("a key moves")
   expect (score.level() - F64(difficulty)).abs() <= 0.25

@@ -129,6 +129,10 @@ def watch(cup_count, key_count, seconds, difficulty, seed):
     showing_ms = 2500 + 500 * key_count
     assert puzzle.frame(showing_ms) == last, "the keys aren't shown for long enough"
 
+    # For each key: where it was last seen, and whether its cup has stood at another place since.
+    places = [last.texts[str(number)] for number in range(1, cup_count + 1)]
+    seen_at, has_moved = {}, {}
+
     covered_at, asked_at, passing_frames = None, None, 0
     for count in range(1, round((seconds + key_count + PAUSE_SECONDS + 6) * 60)):
         time = count * FRAME_MS
@@ -150,6 +154,10 @@ def watch(cup_count, key_count, seconds, difficulty, seed):
                 cover = nearest(cups, was_at)
                 assert abs(cover - was_at) < 5, f"key {letter} vanishes in the open at {time}"
                 holders[letter] = cups.index(cover)
+                seen_at[letter], has_moved[letter] = was_at, False
+            else:
+                place = nearest(places, cups[holder])
+                has_moved[letter] |= abs(place - cups[holder]) < 5 and place != nearest(places, seen_at[letter])
         assert len(set(holders.values())) == key_count, f"two keys share a cup at {time}"
 
         if covered_at is None and not frame.keys:
@@ -157,6 +165,7 @@ def watch(cup_count, key_count, seconds, difficulty, seed):
         if any(text.startswith("Which cup") for text in frame.texts):
             asked_at = asked_at or time
             assert not frame.keys, "a key shows while guests are guessing"
+            assert all(has_moved[key] for key in answer), "a key has stayed where it was seen"
             assert all(cups[holders[key]] == frame.texts[cup] for key, cup in answer.items())
         elif asked_at is None:
             replay = xray.frame(time)
@@ -185,4 +194,6 @@ for difficulty in range(1, 11):
     handoffs += watch(2 + difficulty % 7, 1 + difficulty % 2, 10, difficulty, seed=difficulty)
 for cup_count, key_count in [(2, 1), (2, 2), (3, 1), (3, 3), (5, 4), (12, 3), (30, 27)]:
     handoffs += watch(cup_count, key_count, 6, 10, seed=cup_count)
+for cup_count, seed in [(9, 24), (5, 17)]:  # These could once be won by looking away.
+    handoffs += watch(cup_count, 1, 15, 1, seed)
 assert handoffs >= 10
