@@ -13,12 +13,14 @@ None.
 7. The cups and keys stay on the table, and no caption is cut off.
 8. If a full disk or a read-only picture stops a new round being saved, I still have the old one.
 9. A request that's too large is refused at once, and my old round stays as it was.
+10. After I last see a key, its cup changes places at least once.
 
 ## Other rules
 - The length is in seconds of shuffling. A harder round fits more moves into the same time.
 - The puzzle lifts the cups after its pause. So the answer is in its source, and a host shouldn't
   hand the file to a guest who would read it.
 - A round needn't have every kind of move.
+- A request for up to 12 cups and 5 keys, of 10 seconds or more, is met at every difficulty.
 - Cups stand in staggered rows, and move only with their neighbors. A cup's number is that of the
   place where it's standing, in reading order.
 - Swaps, turns and feints are chosen without looking at the keys, so some move only decoys. Harder

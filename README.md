@@ -37,9 +37,9 @@ hides another key. The number of cups and keys and the length aren't part of the
 
 A short, easy round may have no handoff or feint. Two cups for under 10 seconds can be easy to guess.
 
-It exits with 1 if it finds no fair round, which can happen below about 6 seconds, or a little above
-that for an easy round with dozens of keys. It exits with 2 for a wrong option, and with 3 if it
-can't write.
+It exits with 1 if it finds no fair round, which can happen below about 6 seconds, or up to about 10
+for an easy round with dozens of keys. It exits with 2 for a wrong option, and with 3 if it can't
+write.
 
 ## How sure it is
 
@@ -71,15 +71,17 @@ They stop where that's turned into SVG or printed words, and they don't say that
 - A handoff lasts at least 0.8 seconds. Its key doesn't jump or touch a third cup, and at some
   moment it's clear of every cup. At all other times a key is under exactly one cup.
 - No cup or key strays outside the room that the scale allows for.
-- Every key's cup is in a swap, a turn or a feint after the key was last seen.
+- After a key was last seen, at the start or in a handoff, its cup changes places in at least one
+  swap or turn. A feint doesn't count. The key may still come back to where it was seen.
 - The puzzle's score is the one that was measured on its round, and on the scale above it's within
   0.25 of your difficulty. Measuring the speed and the closeness is only tested.
 
 **Only tested:** the drawing, including that a cup looks the same whether or not it hides a key.
 - test/guest.py plays the saved pictures at 60 frames a second, follows the cups by their positions
   alone, and has to reach the printed answer. It checks that the cups are identical and never
-  overlap, how long the keys are shown, and that the X-ray agrees with the puzzle. It also measures
-  the score from the pictures, at every instant, and follows the printed moves.
+  overlap, how long the keys are shown, that each changes places after it was last seen, and that
+  the X-ray agrees with the puzzle. It also measures the score from the pictures, at every instant,
+  and follows the printed moves.
 - test/playback.py checks that Chromium plays the pictures as that guest saw them.
 - test/screen.py takes screenshots in Chromium. The cups, keys and numbers have to be visible and on
   the table, and each key has to be the color that it's called. The puzzle's cups have to look alike

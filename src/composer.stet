@@ -126,10 +126,12 @@ fn is_inside(track: [Point], corner: Point) -> Bool {
   track.all(at => -leeway <= at.x <= corner.x + leeway and -leeway <= at.y <= corner.y + leeway)
 }
 
-// Whether every key's cup moves after the key was last seen.
+// Whether every key's cup changes places after the key was last seen.
 fn has_no_giveaway(round: Round) -> Bool {
   claim if result {
-    every key in 0..round.hidings[0].size { moves_after_it_is_seen(round, key) }
+    every key in 0..round.hidings[0].size {
+      moves_after_it_is_seen(round, key) and leaves_where_it_was_seen(round, key)
+    }
   }
 
   for key in 0..round.start().size {
@@ -139,14 +141,18 @@ fn has_no_giveaway(round: Round) -> Bool {
   true
 }
 
-// Returns false if the key's cup never moves, or its last move is a handoff.
+// Returns false if the key never changes places, or last did so in a handoff.
 fn is_last_move_hidden(round: Round, key: Int) -> Bool {
   require 0 <= key < round.hidings[0].size
-  claim if result { moves_after_it_is_seen(round, key) }
+  claim if result {
+    moves_after_it_is_seen(round, key) and leaves_where_it_was_seen(round, key)
+  }
 
   for n in reverse 0..round.beats.size {
     beat = round.beats[n]
-    if beat.involves(round.hidings[n][key]) { return beat.handoff() is none }
+    place = round.hidings[n][key]
+    if beat.handoff() is not none and beat.involves(place) { return false }
+    if beat.ends[place] != place { return true }
   }
 
   false

@@ -36,10 +36,21 @@ test "a seed repeats its round" {
 expect compose(Request { cups: 9, keys: 9, seconds: 1, difficulty: 1 }, 1) fails TooShort {}
 
 test "a key that sits still after it was seen is a giveaway" {
-  expect has_no_giveaway(round_of(4, [0, 3], [:swap(0, 1), :feint(3, 2)]))
+  expect has_no_giveaway(round_of(4, [0, 3], [:swap(0, 1), :swap(3, 2)]))
   expect not has_no_giveaway(round_of(4, [0, 3], [:swap(0, 1)]))
   expect not has_no_giveaway(round_of(4, [0], [:swap(0, 1), :handoff(1, 3), :swap(0, 1)]))
   expect has_no_giveaway(round_of(4, [0], [:handoff(0, 1), :swap(0, 1)]))
+}
+
+test "a feint doesn't move a key, though a swap there and back does" {
+  expect not has_no_giveaway(round_of(4, [0, 3], [:swap(0, 1), :feint(3, 2)]))
+  expect not has_no_giveaway(round_of(4, [0], [:swap(0, 1), :handoff(1, 3), :feint(3, 2)]))
+  expect has_no_giveaway(round_of(4, [0], [:turn(0, 1, 2), :feint(1, 3)]))
+  expect has_no_giveaway(round_of(4, [0], [:handoff(0, 1), :swap(0, 1), :swap(0, 1)]))
+}
+
+test "another key's handoff doesn't show this one" {
+  expect has_no_giveaway(round_of(4, [0, 3], [:swap(0, 1), :handoff(3, 2), :swap(2, 3)]))
 }
 
 // How many swaps and turns the key's cup has been in since the key was last seen.
@@ -60,6 +71,12 @@ test "a round isn't won by looking away after its last handoff" {
   (cups, seed) = each((9, 24), (5, 17))
   round = compose(Request { cups, keys: 1, seconds: 15, difficulty: 1 }, seed).round
   expect moves_to_follow(round, 0) >= 1
+}
+
+test "twelve cups for ten seconds can be made at every difficulty" {
+  request = Request { cups: 12, keys: each(1, 3, 5), seconds: 10, difficulty: each(1..=10) }
+  round = compose(request, each(0..5)).round
+  for key in 0..request.keys { expect moves_to_follow(round, key) >= 1 }
 }
 
 // So few beats fit that one more or less changes the speed by a whole level. Two cups for seven

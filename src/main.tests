@@ -27,6 +27,47 @@ test "the printed seed repeats the round" with scenarios {
   })
 }
 
+test "a seed that a host has kept still makes its round" with scenarios {
+  with_tool(() => {
+    expect run_command("--cups 5 --difficulty 1 --seed 3 --answer").stdout == """
+      5 cups, 1 key, 10 moves in 15 seconds, seed 3
+      Difficulty 1.0
+        speed 1.5: a key's cup covers 2.2 cup sizes a second
+        closeness 0.4: decoys pass 0.48 of a cup size from it
+
+      The gold key A starts under cup 4.
+         0.0 s  swap 5 and 2
+         1.5 s  swap 4 and 5
+         3.0 s  hand off from 5 to 3
+         4.5 s  swap 1 and 2
+         6.0 s  swap 3 and 2
+         7.5 s  turn 4 to 2 to 1
+         8.9 s  feint 5 and 3
+        10.6 s  turn 4 to 2 to 1
+        12.1 s  turn 5 to 4 to 2
+        13.6 s  turn 3 to 2 to 5
+      The gold key A ends under cup 5.
+
+      """
+
+    expect run_command("--cups 50 --keys 2 --length 20 --seed 1").stdout == """
+      50 cups, 2 keys, 261 moves in 20 seconds, seed 1
+      Difficulty 5.2
+        speed 5.5: a key's cup covers 4.0 cup sizes a second
+        closeness 4.9: decoys pass 0.30 of a cup size from it
+
+      """
+
+    expect run_command("--length 600 --pause 600 --seed 1").stdout == """
+      5 cups, 1 key, 851 moves in 600 seconds, seed 1
+      Difficulty 5.0
+        speed 5.5: a key's cup covers 4.0 cup sizes a second
+        closeness 4.6: decoys pass 0.31 of a cup size from it
+
+      """
+  })
+}
+
 table Mistake | arguments: Str  | message: Str {
   one_cup     | "-c 1"          | "has to be at least 2"
   minus_cups  | "-c -1"         | "has to be at least 2"
