@@ -21,6 +21,8 @@ None.
   hand the file to a guest who would read it.
 - A round needn't have every kind of move.
 - A request for up to 12 cups and 5 keys, of 10 seconds or more, is met at every difficulty.
+- A search that has taken 8 seconds gives up with exit 1, and suggests another seed or a smaller
+  round. The machine's speed can decide whether that happens, but never which round a seed makes.
 - Cups stand in staggered rows, and move only with their neighbors. A cup's number is that of the
   place where it's standing, in reading order.
 - Swaps, turns and feints are chosen without looking at the keys, so some move only decoys. Harder

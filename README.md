@@ -37,9 +37,9 @@ hides another key. The number of cups and keys and the length aren't part of the
 
 A short, easy round may have no handoff or feint. Two cups for under 10 seconds can be easy to guess.
 
-It exits with 1 if it finds no fair round, which can happen below about 6 seconds, or up to about 10
-for an easy round with dozens of keys. It exits with 2 for a wrong option, and with 3 if it can't
-write.
+A round is made or refused within 10 seconds, and the largest usually takes one or two. It exits with
+1 if it finds no fair round, which can happen below about 6 seconds, or up to about 10 for an easy
+round with dozens of keys. It exits with 2 for a wrong option, and with 3 if it can't write.
 
 ## How sure it is
 
@@ -86,6 +86,8 @@ They stop where that's turned into SVG or printed words, and they don't say that
 - test/screen.py takes screenshots in Chromium. The cups, keys and numbers have to be visible and on
   the table, and each key has to be the color that it's called. The puzzle's cups have to look alike
   and cover the keys, the X-ray's have to show them, and the captions have to fit.
+- test/run.sh times the largest round, and a test with a slow clock checks that a search gives up
+  within 10 seconds.
 - Other tests check that an ordinary request can be met, that cups move only with their neighbors,
   and that a failing disk, a power cut or a second run never leaves a puzzle beside another round's
   X-ray. A full disk or a read-only picture has to leave the folder as it was.

@@ -11,6 +11,9 @@ import ./stage { Stage, leeway }
 const tolerance = 0.25
 const attempts = 200
 
+// A run has 10 seconds, which also have to cover its last draft and saving the pictures.
+const patience = 8s
+
 pub type Difficulty = Int where 1 <= it <= 10, "has to be from 1 to 10"
 
 pub data Request { cups: Int, keys: Int, seconds: Int, difficulty: Difficulty }
@@ -20,6 +23,9 @@ pub data Puzzle { round: Round, score: Score, seed: Int }
 
 // No draft both scored the difficulty and moved every key, as happens when few beats fit.
 pub type TooShort {}
+
+// Time ran out before the attempts did. That takes a very large round and a long run of bad luck.
+pub type TooSlow {}
 
 pub fn compose(request: Request, seed: Int) -> Puzzle {
   // These share no limit or check with the code, so that loosening one can't loosen them too.
@@ -48,8 +54,11 @@ pub fn compose(request: Request, seed: Int) -> Puzzle {
 
   stage = Stage(request.cups)
   target = F64(request.difficulty)
+  deadline = Clock.monotonic() + patience
   var rng = random.new(seed), intensity = target
   for _ in 0..attempts {
+    if Clock.monotonic() > deadline { fail TooSlow {} }
+
     ticks = request.seconds * ticks_per_second
     round = draft(stage, request.keys, ticks, intensity, edit rng) else continue
     if not is_within_leeway(round) { panic("no move swings wider than the leeway") }

@@ -1,3 +1,4 @@
+import clock { FakeClock }
 import ./helpers { round_of }
 
 type FewCups = Int where 2 <= it <= 12
@@ -34,6 +35,19 @@ test "a seed repeats its round" {
 }
 
 expect compose(Request { cups: 9, keys: 9, seconds: 1, difficulty: 1 }, 1) fails TooShort {}
+
+test "however slow the drafts are, the search ends within 10 seconds" with Clock = FakeClock.new() {
+  Clock.step = each(50, 400, 1000)  // Each reading is this many milliseconds after the last.
+  start = Clock.ms
+  expect compose(Request { cups: 9, keys: 9, seconds: 1, difficulty: 1 }, 1) fails TooSlow {}
+  expect 8000 <= Clock.ms - start <= 10_000
+}
+
+test "a slow machine makes the same round" {
+  request = Request { cups: 9, keys: 1, seconds: 15, difficulty: 1 }
+  round = compose(request, 24).round
+  with Clock = FakeClock { step: 400 } { expect compose(request, 24).round == round }
+}
 
 test "a key that sits still after it was seen is a giveaway" {
   expect has_no_giveaway(round_of(4, [0, 3], [:swap(0, 1), :swap(3, 2)]))

@@ -1,6 +1,6 @@
 import cli
 import io
-import ./composer { Difficulty, Request, TooShort, compose }
+import ./composer { Difficulty, Request, TooShort, TooSlow, compose }
 import ./pictures
 import ./report
 
@@ -187,11 +187,12 @@ fn main() -> u8 {
     difficulty: options.difficulty,
   }
 
-  puzzle = compose(request, options.seed else Random.below(1_000_000)) catch TooShort(_) {
-    return io.report(
-      1,
-      "hidden-key: found no fair round of that difficulty in so short a time, so try a greater --length",
-    )
+  puzzle = compose(request, options.seed else Random.below(1_000_000)) catch e {
+    return io.report(1, match e {
+      TooShort(_) => "hidden-key: found no fair round of that difficulty in so short a time, so try a greater --length"
+      TooSlow(_) =>
+        "hidden-key: took too long to find a fair round, so try another --seed or a smaller round"
+    })
   }
 
   folder: Path = if options.out is some(out) { out.path() } else { "." }

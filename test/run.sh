@@ -30,6 +30,13 @@ expect_text out 'in 600 seconds'
 expect_text puzzle.svg '>50</text>'
 expect_text xray.svg '</svg>'
 
+# So is one whose first several drafts miss their difficulty.
+expect_exit 0 timeout 10 "$PROGRAM" --cups 50 --keys 50 --length 600 --difficulty 3 --seed 56
+
+# This one is refused only after every draft has been tried.
+expect_exit 1 timeout 10 "$PROGRAM" --cups 50 --keys 50 --length 7 --difficulty 1 --seed 1
+expect_text err 'try a greater --length'
+
 expect_exit 2 timeout 10 "$PROGRAM" --cups 4000000000 --out huge
 expect_text err '--cups must be at most 50'
 test ! -e huge
