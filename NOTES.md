@@ -14,6 +14,7 @@ None.
 8. If a full disk or a read-only picture stops a new round being saved, I still have the old one.
 9. A request that's too large is refused at once, and my old round stays as it was.
 10. After I last see a key, its cup changes places at least once.
+11. The puzzle never shows its seed.
 
 ## Other rules
 - The length is in seconds of shuffling. A harder round fits more moves into the same time.

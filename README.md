@@ -7,12 +7,15 @@ pictures, which play in a web browser. Reload one to play it again.
 - **puzzle.svg** shows the keys, covers them, shuffles, pauses for guesses, and then lifts the cups.
 - **xray.svg** replays the round with glass cups, drawing each key's trail and naming its moves.
 
+The seed is in the X-ray and the printed summary, and not in the puzzle. Keep it from guests, since
+with the program it gives the answer.
+
 ## Running it
 
     stet build -o hidden-key
     ./hidden-key --cups 5 --keys 2 --length 20 --difficulty 7 --seed 42 --out round1
 
-It prints the round's score, which gives nothing away:
+It prints the round's seed and score, but not the answer:
 
     5 cups, 2 keys, 42 moves in 20 seconds, seed 42
     Difficulty 6.8
@@ -44,7 +47,8 @@ round with dozens of keys. It exits with 2 for a wrong option, and with 3 if it 
 ## How sure it is
 
 The proofs are about the round: where each cup and key is, 40 times a second, during the shuffle.
-They stop where that's turned into SVG or printed words, and they don't say that a round is found.
+Apart from the one about the seed, they stop where that's turned into SVG or printed words. They
+don't say that a round is found.
 
 **Proved:**
 - The round has the cups, keys and length that you asked for.
@@ -61,6 +65,8 @@ They stop where that's turned into SVG or printed words, and they don't say that
   full, as drafts, before anything of the old round is touched. Then the old X-ray is removed before
   the puzzle is replaced, and the new one is put in place only after that. The files' names are only
   tested.
+- The puzzle never shows its seed: for a given round and score, puzzle.svg is the same whatever the
+  seed was.
 - The scale that's worked out for the stage fits it on the table. Centering it is only tested.
 
 **Checked on every run,** with a proof that no round can skip the checks:

@@ -27,6 +27,15 @@ test "the printed seed repeats the round" with scenarios {
   })
 }
 
+test "the seed is in the summary and the X-ray, and nowhere in the puzzle" with scenarios {
+  with_tool(() => {
+    expect run_command("-s 918273645").stdout.contains("seed 918273645")
+    expect (read_file("xray.svg") else "").contains("seed 918273645")
+    puzzle = read_file("puzzle.svg") else panic("it was saved")
+    expect not puzzle.contains("918273645") and not puzzle.contains("seed")
+  })
+}
+
 test "a seed that a host has kept still makes its round" with scenarios {
   with_tool(() => {
     expect run_command("--cups 5 --difficulty 1 --seed 3 --answer").stdout == """
@@ -168,20 +177,29 @@ test "two runs at once leave one round's pictures" with scenarios {
   with_tool(() => check_concurrent("-c 3 -l 6 -d 1 -s 1", "-c 3 -l 6 -d 1 -s 2"))
 }
 
-fn seed_in(file: Str) -> Text? {
-  picture = try read_file(file)
-  "{(try picture.cut_text("seed ").1).cut('<').0}"
+// The seed whose own folder has a copy of this picture, since a puzzle doesn't say.
+fn seed_of(file: Str) -> Text {
+  picture = read_file(file) else return "none"
+  [seed] = ["1", "2"].filter(each => read_file("{each}/{file}") == picture) else {
+    panic("a picture is from just one of the two rounds")
+  }
+
+  seed
 }
 
 test "a failing disk never leaves a puzzle beside another round's X-ray" with scenarios {
   operations = each(0..16)
   with_tool(() => {
+    for seed in 1..=2 {
+      expect run_command("-c 3 -l 6 -d 1 -s {seed} -o {seed}").exit_code == 0
+    }
+
     expect run_command("-c 3 -l 6 -d 1 -s 1").exit_code == 0
     set_disk_fault(:error_after(operations), optional: true)
     result = run_command("-c 3 -l 6 -d 1 -s 2")
     set_disk_fault(:ok)
 
-    saved = (seed_in("puzzle.svg") else "none", seed_in("xray.svg") else "none")
+    saved = (seed_of("puzzle.svg"), seed_of("xray.svg"))
     expect saved.0 != "none" and (saved.1 == saved.0 or saved.1 == "none")
     if saved != ("2", "2") { expect result.exit_code == 3 }
   })

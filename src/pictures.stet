@@ -7,7 +7,7 @@ import ./geometry { Point }
 import ./keys
 import ./motion { lift_height, slide_track }
 import ./round { Round }
-import ./score { level_text }
+import ./score { Score, level_text }
 import ./stage { Stage }
 import ./svg { follow, placed, shown_for, shown_from, shown_until, tick_ms }
 
@@ -46,8 +46,13 @@ pub fn puzzle_svg(puzzle: Puzzle, pause_seconds: Int) -> Text {
     + shown_for(schedule.rest, pause_ms, art.headline(question(round)))
     + art.countdown(schedule.rest, pause_ms)
     + shown_from(schedule.reveal + lift_ticks * tick_ms, art.headline(answer(round)))
-    + art.footnote("Follow the Hidden Key · {label(puzzle)}")
+    + art.footnote("Follow the Hidden Key · {label(puzzle.score)}")
   art.document("Follow the Hidden Key", art.solid_cup, round.stage, on_table, captions)
+}
+
+// With the program, the seed gives the answer. So a round's puzzle is the same whatever its seed.
+pub proof fn seed_is_private(puzzle: Puzzle, seed: Int, pause_seconds: Int) {
+  claim puzzle_svg(Puzzle { ..puzzle, seed }, pause_seconds) == puzzle_svg(puzzle, pause_seconds)
 }
 
 // The shuffle has the same timing as the puzzle's, but there's no pause for guesses.
@@ -61,7 +66,7 @@ pub fn xray_svg(puzzle: Puzzle) -> Text {
   captions = shown_until(schedule.shuffle, art.headline("X-ray replay"))
     + commentary(round, schedule)
     + shown_from(schedule.rest, art.headline(answer(round)))
-    + art.footnote("X-ray replay · {label(puzzle)}")
+    + art.footnote("X-ray replay · {label(puzzle.score)} · seed {puzzle.seed}")
   art.document("Follow the Hidden Key: X-ray", art.glass_cup, round.stage, on_table, captions)
 }
 
@@ -164,6 +169,4 @@ fn answer(round: Round) -> Text {
   List.filled_by(hiding.size, key => "{keys.letter(key)}: cup {hiding[key] + 1}").join(" · ")
 }
 
-fn label(puzzle: Puzzle) -> Text {
-  "difficulty {level_text(puzzle.score.level())} · seed {puzzle.seed}"
-}
+fn label(score: Score) -> Text { "difficulty {level_text(score.level())}" }

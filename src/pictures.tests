@@ -1,6 +1,5 @@
 import ./helpers { round_of }
 import ./moves { Move }
-import ./score { Score }
 
 fn puzzle_of(start: [Int], moves: [Move]) -> Puzzle {
   Puzzle { round: round_of(5, start, moves), score: Score { speed: 2.0, clearance: 0.46 }, seed: 7 }
@@ -18,6 +17,14 @@ test "where the key is changes nothing else in the puzzle" {
   other = puzzle_svg(puzzle_of([each(1..5)], moves), 10)
   expect first != other
   expect without_keys(first) == without_keys(other)
+}
+
+test "only the X-ray has the seed" (seed: Int) {
+  usual = puzzle_of([0], [:swap(0, 1)])
+  puzzle = Puzzle { ..usual, seed }
+  expect puzzle_svg(puzzle, 10) == puzzle_svg(usual, 10)
+  expect puzzle_svg(puzzle, 10).contains(art.footnote("Follow the Hidden Key · difficulty 1.0"))
+  expect xray_svg(puzzle).contains(art.footnote("X-ray replay · difficulty 1.0 · seed {seed}"))
 }
 
 test "the puzzle asks when the shuffle ends, and answers after the pause" {

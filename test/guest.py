@@ -97,8 +97,8 @@ def check_score(puzzle, xray, printed, difficulty):
     for figure, measured in zip(figures, (level, speed_level, speed, closeness_level, clearance), strict=True):
         places = len(figure.partition(".")[2])
         assert abs(float(figure) - measured) <= 0.5 / 10**places + 1e-9, f"{measured} is printed as {figure}"
-    for picture in (puzzle, xray):
-        assert any(f"difficulty {figures[0]} " in text for text in picture.frame(0).texts)
+    assert f"Follow the Hidden Key · difficulty {figures[0]}" in puzzle.frame(0).texts
+    assert any(f"difficulty {figures[0]} " in text for text in xray.frame(0).texts)
 
 
 def answer_by_reading(printed):
