@@ -40,9 +40,10 @@ hides another key. The number of cups and keys and the length aren't part of the
 
 A short, easy round may have no handoff or feint. Two cups for under 10 seconds can be easy to guess.
 
-A round is made or refused within 10 seconds, and the largest usually takes one or two. It exits with
-1 if it finds no fair round, which can happen below about 6 seconds, or up to about 10 for an easy
-round with dozens of keys. It exits with 2 for a wrong option, and with 3 if it can't write.
+A round is made or refused within 10 seconds, and the largest usually takes a second or two. The
+command exits with 1 if it finds no fair round, which can happen for a length below about 6 seconds,
+or up to about 10 for an easy round with dozens of keys. A slow machine may also run out of time on a
+very large round. It exits with 2 for a wrong option, and with 3 if it can't write.
 
 ## How sure it is
 
