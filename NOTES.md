@@ -14,16 +14,23 @@ None.
 8. If a full disk or a read-only picture stops a new round being saved, I still have the old one.
 9. A request that's too large is refused at once, and my old round stays as it was.
 10. After I last see a key, its cup changes places at least once.
-11. The puzzle never shows its seed.
+11. The puzzle never shows its seed, and nor does any picture of a game.
+12. No puzzle in a game starts, or shows its answer, until I click for it.
+13. Every round of a game is as fair as a lone round, since it's the very round that its options,
+    level and seed make alone.
+14. My folder never mixes two games.
+15. A refusal, a full disk or a read-only picture leaves my old game whole.
+16. A game and a lone round leave each other's files alone.
 
 ## Other rules
 - The length is in seconds of shuffling. A harder round fits more moves into the same time.
-- The puzzle lifts the cups after its pause. So the answer is in its source, and a host shouldn't
-  hand the file to a guest who would read it.
+- The puzzle lifts the cups after its pause, or at "Reveal". So the answer is in its source, and a
+  host shouldn't hand the file to a guest who would read it.
 - A round needn't have every kind of move.
 - A request for up to 12 cups and 5 keys, of 10 seconds or more, is met at every difficulty.
 - A search that has taken 8 seconds gives up with exit 1, and suggests another seed or a smaller
   round. The machine's speed can decide whether that happens, but never which round a seed makes.
+  A game's rounds share those 8 seconds.
 - Cups stand in staggered rows, and move only with their neighbors. A cup's number is that of the
   place where it's standing, in reading order.
 - Swaps, turns and feints are chosen without looking at the keys, so some move only decoys. Harder
@@ -42,4 +49,14 @@ None.
 - A picture keeps the permissions of the one that it replaces. A link of that name is replaced, or
   refused if it leads out of the folder. What it leads to is left alone.
 - A kill, a power cut or a disk error at the moment that the pictures are put in place may leave a
-  puzzle with no X-ray. Any hidden drafts that it leaves are removed by the next run.
+  puzzle with no X-ray. Any hidden drafts that it leaves are removed by the next lone round, or a
+  game's by the next game.
+- A game's buttons are in a strip below the table, so its pictures are a little taller. Each button
+  has a place of its own, so the second half of a double click lands on nothing.
+- A game's seed is too large if its last round's would be over 9223372036854775807.
+- A game's files are card.svg, and round-N.svg and round-N-xray.svg for N from 1 to 12. Any other
+  name, such as round-13.svg or round-01.svg, is left alone.
+- If any of those names is a read-only picture or a folder, a game is refused with exit 3, even if
+  it would only have removed it. To replace a game, the disk needs room for both at once.
+- A game waits for another run that's saving in its folder, but gives up with exit 3 once its own
+  8 seconds are over.
