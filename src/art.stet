@@ -2,7 +2,7 @@
 import ./geometry { Point, cup_size }
 import ./keys
 import ./stage { Stage, leeway }
-import ./svg { placed }
+import ./svg { Time, placed }
 
 const width = 1280
 const height = 720
@@ -85,8 +85,9 @@ pub fn footnote(words: Str) -> Text {
 }
 
 // A bar above the table that runs out over the given time.
-pub fn countdown(start: Int, length: Int) -> Text {
-  shrink = "<animate attributeName='width' values='480;0' begin='{start}ms' dur='{length}ms'/>"
+pub fn countdown(start: Time, length: Int) -> Text {
+  shrink =
+    "<animate attributeName='width' values='480;0' begin='{start.offset()}' dur='{length}ms'/>"
   "<rect x='400' y='76' width='0' height='7' rx='3.5' fill='#ffd23f'>{shrink}</rect>\n"
 }
 

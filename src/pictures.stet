@@ -9,7 +9,7 @@ import ./motion { lift_height, slide_track }
 import ./round { Round }
 import ./score { Score, level_text }
 import ./stage { Stage }
-import ./svg { follow, placed, shown_for, shown_from, shown_until, tick_ms }
+import ./svg { Time, after_opening, follow, placed, shown_for, shown_from, shown_until, tick_ms }
 
 // How long all the cups take to come down or to rise, and how long they rest before the shuffle.
 const lift_ticks = 20
@@ -23,29 +23,29 @@ const most_answers = 5
 const raised = Point { x: 0, y: -lift_height }
 const lowered = Point { x: 0, y: 0 }
 
-// When each part of the picture begins, in milliseconds.
-data Schedule { lower: Int, covered: Int, shuffle: Int, rest: Int, reveal: Int }
+// When each part of the picture begins.
+data Schedule { lower: Time, covered: Time, shuffle: Time, rest: Time, reveal: Time }
 
 fn Schedule.new(round: Round, pause_ms: Int) -> Schedule {
-  lower = 2500 + 500 * round.start().size  // Each key takes a moment to memorize.
-  covered = lower + lift_ticks * tick_ms
-  shuffle = covered + settle_ms
-  rest = shuffle + round.ticks() * tick_ms
-  Schedule { lower, covered, shuffle, rest, reveal: rest + pause_ms }
+  lower = after_opening(2500 + 500 * round.start().size)  // Each key takes a moment to memorize.
+  covered = lower.plus(lift_ticks * tick_ms)
+  shuffle = covered.plus(settle_ms)
+  rest = shuffle.plus(round.ticks() * tick_ms)
+  Schedule { lower, covered, shuffle, rest, reveal: rest.plus(pause_ms) }
 }
 
 pub fn puzzle_svg(puzzle: Puzzle, pause_seconds: Int) -> Text {
   round = puzzle.round
-  schedule = Schedule(round, pause_seconds * 1000)
+  pause_ms = pause_seconds * 1000
+  schedule = Schedule(round, pause_ms)
   on_table = art.mats(round.stage)
     + glimpses_of_keys(round, schedule)
     + cups(round.stage, round.beats, schedule)
 
-  pause_ms = schedule.reveal - schedule.rest
   captions = shown_until(schedule.rest, art.headline("Follow {the_keys(round)}"))
     + shown_for(schedule.rest, pause_ms, art.headline(question(round)))
     + art.countdown(schedule.rest, pause_ms)
-    + shown_from(schedule.reveal + lift_ticks * tick_ms, art.headline(answer(round)))
+    + shown_from(schedule.reveal.plus(lift_ticks * tick_ms), art.headline(answer(round)))
     + art.footnote("Follow the Hidden Key · {label(puzzle.score)}")
   art.document("Follow the Hidden Key", art.solid_cup, round.stage, on_table, captions)
 }
@@ -81,7 +81,7 @@ fn cups(stage: Stage, beats: [Beat], schedule: Schedule) -> Text {
     var cup = "{art.cup}", now = schedule.shuffle
     for beat in beats {
       if beat.involves(place) { cup.add(follow(beat.tracks[place], now, :go_back)) }
-      now += beat.ticks * tick_ms
+      now = now.plus(beat.ticks * tick_ms)
     }
 
     drawing.add(placed(spot, cup))
@@ -102,7 +102,7 @@ fn glimpses_of_keys(round: Round, schedule: Schedule) -> Text {
       drawing.add(shown_for(now, beat.ticks * tick_ms, placed(spots[from], art.key(key) + slide)))
     }
 
-    now += beat.ticks * tick_ms
+    now = now.plus(beat.ticks * tick_ms)
   }
 
   drawing + shown_from(schedule.reveal, keys_at(round.stage, round.answer()))
@@ -119,7 +119,7 @@ fn keys_throughout(round: Round, schedule: Schedule) -> Text {
         trails.add(shown_for(now, beat.ticks * tick_ms, art.trail(key, track)))
       }
 
-      now += beat.ticks * tick_ms
+      now = now.plus(beat.ticks * tick_ms)
     }
 
     drawing.add(placed(round.stage.spots[start], moving_key))
@@ -140,7 +140,7 @@ fn commentary(round: Round, schedule: Schedule) -> Text {
     }
 
     captions.add(shown_for(now, beat.ticks * tick_ms, art.headline(words)))
-    now += beat.ticks * tick_ms
+    now = now.plus(beat.ticks * tick_ms)
   }
 
   captions

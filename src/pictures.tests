@@ -30,8 +30,10 @@ test "only the X-ray has the seed" (seed: Int) {
 test "the puzzle asks when the shuffle ends, and answers after the pause" {
   // The shuffle runs from 4.1 to 6.1 seconds, and the cups take half a second to rise.
   picture = puzzle_svg(puzzle_of([0], [:swap(0, 1), :swap(1, 2)]), 7)
-  expect picture.contains(shown_for(6100, 7000, art.headline("Which cup hides the key?")))
-  expect picture.contains(shown_from(13_600, art.headline("The key is under cup 3")))
+  expect picture.contains(
+    shown_for(after_opening(6100), 7000, art.headline("Which cup hides the key?"))
+  )
+  expect picture.contains(shown_from(after_opening(13_600), art.headline("The key is under cup 3")))
 }
 
 test "a key is drawn at the start, at the end and when it's handed off" {
@@ -52,10 +54,10 @@ test "the X-ray's cups move just as the puzzle's do" {
 
 test "the X-ray names each move that involves a key" {
   picture = xray_svg(puzzle_of([0], [:swap(0, 1), :swap(2, 4), :feint(1, 3)]))
-  expect picture.contains(shown_for(4100, 1000, art.headline("swap 1 and 2")))
-  expect picture.contains(shown_for(5100, 1000, art.headline("only decoys move")))
-  expect picture.contains(shown_for(6100, 1000, art.headline("feint 2 and 4")))
-  expect picture.contains(shown_from(7100, art.headline("The key is under cup 2")))
+  expect picture.contains(shown_for(after_opening(4100), 1000, art.headline("swap 1 and 2")))
+  expect picture.contains(shown_for(after_opening(5100), 1000, art.headline("only decoys move")))
+  expect picture.contains(shown_for(after_opening(6100), 1000, art.headline("feint 2 and 4")))
+  expect picture.contains(shown_from(after_opening(7100), art.headline("The key is under cup 2")))
 }
 
 test "the headlines count what there's no room to name" {
@@ -67,15 +69,19 @@ test "the headlines count what there's no room to name" {
 
 test "each key adds half a second to the time that they're shown for" {
   (start, shown_ms) = each(([0][..], 3000), ([0, 1][..], 3500), ([0, 1, 2, 3, 4][..], 5000))
-  expect Schedule(round_of(5, start, []), 1000).lower == shown_ms
+  expect Schedule(round_of(5, start, []), 1000).lower == after_opening(shown_ms)
 }
 
 test "the X-ray draws a key's trail while it moves" {
   puzzle = puzzle_of([4, 0], [:swap(0, 1), :handoff(1, 2)])
   picture = xray_svg(puzzle)
   expect picture.count("<polyline") == 2
-  expect picture.contains(shown_for(4600, 1000, art.trail(1, puzzle.round.beats[0].tracks[0])))
-  expect picture.contains(shown_for(5600, 1000, art.trail(1, puzzle.round.beats[1].slide)))
+  expect picture.contains(
+    shown_for(after_opening(4600), 1000, art.trail(1, puzzle.round.beats[0].tracks[0]))
+  )
+  expect picture.contains(
+    shown_for(after_opening(5600), 1000, art.trail(1, puzzle.round.beats[1].slide))
+  )
 }
 
 test "the countdown runs for just the pause" {

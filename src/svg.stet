@@ -1,4 +1,4 @@
-// The pieces of SVG animation that the pictures are built from. Times are in milliseconds.
+// The pieces of SVG animation that the pictures are built from. Lengths are in milliseconds.
 //
 // This builds Text, because Html allows no values in an animation's attributes. Nothing needs
 // escaping, since only numbers and the program's own words go in.
@@ -7,20 +7,30 @@ import ./motion { ticks_per_second }
 
 pub const tick_ms = 1000 / ticks_per_second
 
+// A time in a picture's animation.
+pub data Time { ms: Int }
+
+pub fn after_opening(ms: Int) -> Time { Time { ms } }
+
+pub fn Time.plus(self, ms: Int) -> Time { Time { ..self, ms: @ms + ms } }
+
+// As an animation's `begin` attribute has it.
+pub fn Time.offset(self) -> Text { "{@ms}ms" }
+
 pub fn placed(at: Point, content: Str) -> Text {
   "<g transform='translate({at.x} {at.y})'>{content}</g>\n"
 }
 
-pub fn shown_until(end: Int, content: Str) -> Text {
-  "<g><set attributeName='visibility' to='hidden' begin='{end}ms'/>{content}</g>\n"
+pub fn shown_until(end: Time, content: Str) -> Text {
+  "<g><set attributeName='visibility' to='hidden' begin='{end.offset()}'/>{content}</g>\n"
 }
 
-pub fn shown_from(start: Int, content: Str) -> Text {
-  "<g visibility='hidden'><set attributeName='visibility' to='visible' begin='{start}ms'/>{content}</g>\n"
+pub fn shown_from(start: Time, content: Str) -> Text {
+  "<g visibility='hidden'><set attributeName='visibility' to='visible' begin='{start.offset()}'/>{content}</g>\n"
 }
 
-pub fn shown_for(start: Int, length: Int, content: Str) -> Text {
-  show = "<set attributeName='visibility' to='visible' begin='{start}ms' dur='{length}ms'/>"
+pub fn shown_for(start: Time, length: Int, content: Str) -> Text {
+  show = "<set attributeName='visibility' to='visible' begin='{start.offset()}' dur='{length}ms'/>"
   "<g visibility='hidden'>{show}{content}</g>\n"
 }
 
@@ -31,14 +41,14 @@ pub table Ending | fill: Str {
 }
 
 // Moves the element that this is put in, by one point of the track at each tick.
-pub fn follow(track: [Point], start: Int, ending: Ending) -> Text {
-  timing = "begin='{start}ms' dur='{(track.size - 1) * tick_ms}ms' fill='{ending.fill}'"
+pub fn follow(track: [Point], start: Time, ending: Ending) -> Text {
+  timing = "begin='{start.offset()}' dur='{(track.size - 1) * tick_ms}ms' fill='{ending.fill}'"
   values = track.map(at => "{at.x} {at.y}").join(";")
   "\n<animateTransform attributeName='transform' type='translate' {timing} values='{values}'/>"
 }
 
 test "a track of three points takes two ticks" {
   track = [Point { x: 0, y: 0 }, Point { x: 5, y: -1 }, Point { x: 9, y: 0 }]
-  expect follow(track, 300, :stay)
+  expect follow(track, after_opening(300), :stay)
     .ends_with("begin='300ms' dur='50ms' fill='freeze' values='0 0;5 -1;9 0'/>")
 }
