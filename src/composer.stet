@@ -27,7 +27,10 @@ pub type TooShort {}
 // Time ran out before the attempts did. That takes a very large round and a long run of bad luck.
 pub type TooSlow {}
 
-pub fn compose(request: Request, seed: Int) -> Puzzle {
+pub fn deadline_from_now() -> MonotonicTime { Clock.monotonic() + patience }
+
+// A round that's part of a game is given the game's deadline.
+pub fn compose(request: Request, seed: Int, shared_deadline: MonotonicTime? = none) -> Puzzle {
   // These share no limit or check with the code, so that loosening one can't loosen them too.
   claim if succeeds {
     result.round.stage.spots.size == request.cups
@@ -54,7 +57,7 @@ pub fn compose(request: Request, seed: Int) -> Puzzle {
 
   stage = Stage(request.cups)
   target = F64(request.difficulty)
-  deadline = Clock.monotonic() + patience
+  deadline = shared_deadline else deadline_from_now()
   var rng = random.new(seed), intensity = target
   for _ in 0..attempts {
     if Clock.monotonic() > deadline { fail TooSlow {} }
