@@ -8,6 +8,9 @@ const width = 1280
 const height = 720
 const headline_width = 1240
 
+// A game's pictures are taller by a strip for their controls, which then can't cover anything.
+const strip_height = 80
+
 // The part of the picture that the stage is scaled to fit, and the room that moves need around it.
 const felt_center = Point { x: 640, y: 384 }
 const felt_width = 1160
@@ -91,6 +94,21 @@ pub fn countdown(start: Time, length: Int) -> Text {
   "<rect x='400' y='76' width='0' height='7' rx='3.5' fill='#ffd23f'>{shrink}</rect>\n"
 }
 
+// Words in the strip.
+pub fn notice(words: Str, center: Int, color: Str = "#fff4dc") -> Text {
+  "<text x='{center}' y='{height + 49}' font-size='36' fill='{color}'>{words}</text>"
+}
+
+pub fn button(words: Str, left: Int, button_width: Int) -> Text {
+  "<rect x='{left}' y='{height + 4}' width='{button_width}' height='64' rx='16' fill='#ffd23f'/>"
+    + notice(words, left + button_width / 2, color: "#17131f")
+}
+
+// Without the style, a double click anywhere would highlight some words.
+fn strip(controls: Str) -> Text {
+  "<style>text\{-webkit-user-select:none;user-select:none}</style>\n<g id='controls'>{controls}</g>\n"
+}
+
 fn scale_to_fit(corner: Point) -> F64 {
   require corner.x >= 0, corner.y >= 0
 
@@ -108,14 +126,26 @@ fn scale_to_fit(corner: Point) -> F64 {
   )
 }
 
-// `on_table` is in the stage's coordinates, and `captions` are in the picture's.
-pub fn document(title: Str, cup_drawing: Str, stage: Stage, on_table: Str, captions: Str) -> Text {
+// `on_table` is in the stage's coordinates, and `captions` and `controls` are in the picture's.
+pub fn document(
+  title: Str,
+  cup_drawing: Str,
+  stage: Stage,
+  on_table: Str,
+  captions: Str,
+  controls: Str?,
+) -> Text {
   corner = stage.far_corner()
   scale = scale_to_fit(corner)
   fit = "translate({felt_center.x} {felt_center.y}) scale({scale.to_fixed(5)}) "
     + "translate({-corner.x / 2} {-corner.y / 2})"
+  (full_height, below) = match controls {
+    some(drawing) => (height + strip_height, strip(drawing))
+    none => (height, "")
+  }
+
   """
-    <svg xmlns='http://www.w3.org/2000/svg' viewBox='0 0 {width} {height}' style='background:#17131f' font-family='Verdana, DejaVu Sans, sans-serif' font-weight='bold' text-anchor='middle'>
+    <svg xmlns='http://www.w3.org/2000/svg' viewBox='0 0 {width} {full_height}' style='background:#17131f' font-family='Verdana, DejaVu Sans, sans-serif' font-weight='bold' text-anchor='middle'>
     <title>{title}</title>
     <defs>
     {paints}
@@ -123,12 +153,12 @@ pub fn document(title: Str, cup_drawing: Str, stage: Stage, on_table: Str, capti
     {cup_drawing}
     </g>
     </defs>
-    <rect width='{width}' height='{height}' fill='#17131f'/>
+    <rect width='{width}' height='{full_height}' fill='#17131f'/>
     <rect x='34' y='101' width='1212' height='570' rx='64' fill='url(#felt)' stroke='#6b4021' stroke-width='16'/>
     <rect x='42' y='109' width='1196' height='554' rx='56' fill='none' stroke='#d9ac55' stroke-width='2'/>
     <g transform='{fit}'>
     {on_table}</g>
-    {captions}</svg>
+    {captions}{below}</svg>
 
     """
 }

@@ -10,6 +10,12 @@ pub data Plan { first: Request, rounds: Int, final: Difficulty, seed: Int }
 // The first round that couldn't be made, counting from 1.
 pub data Unmade { round: Int, is_out_of_time: Bool }
 
+// Which round of a game this is, counting from 1.
+pub data Position { round: Int, rounds: Int }
+
+pub fn puzzle_name(round: Int) -> Text { "round-{round}.svg" }
+pub fn xray_name(round: Int) -> Text { "round-{round}-xray.svg" }
+
 // Whether there's a seed for each round.
 pub fn can_count_on(seed: Int, rounds: Int) -> Bool { i128(seed) + rounds - 1 <= Int.max_value() }
 

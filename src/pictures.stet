@@ -3,13 +3,17 @@
 import ./art
 import ./beat { Beat }
 import ./composer { Puzzle }
+import ./controls
+import ./game { Position }
 import ./geometry { Point }
 import ./keys
 import ./motion { lift_height, slide_track }
 import ./round { Round }
 import ./score { Score, level_text }
 import ./stage { Stage }
-import ./svg { Time, after_opening, follow, placed, shown_for, shown_from, shown_until, tick_ms }
+import ./svg {
+  Cue, Time, follow, placed, shown_between, shown_for, shown_from, shown_until, tick_ms,
+}
 
 // How long all the cups take to come down or to rise, and how long they rest before the shuffle.
 const lift_ticks = 20
@@ -26,28 +30,51 @@ const lowered = Point { x: 0, y: 0 }
 // When each part of the picture begins.
 data Schedule { lower: Time, covered: Time, shuffle: Time, rest: Time, reveal: Time }
 
-fn Schedule.new(round: Round, pause_ms: Int) -> Schedule {
-  lower = after_opening(2500 + 500 * round.start().size)  // Each key takes a moment to memorize.
+fn Schedule.new(round: Round, pause_ms: Int, cue: Cue = :opening) -> Schedule {
+  lower = Time { cue, ms: 2500 + 500 * round.start().size }  // Each key takes a moment to memorize.
   covered = lower.plus(lift_ticks * tick_ms)
   shuffle = covered.plus(settle_ms)
   rest = shuffle.plus(round.ticks() * tick_ms)
   Schedule { lower, covered, shuffle, rest, reveal: rest.plus(pause_ms) }
 }
 
+// Nothing happens until the host clicks "Start", and the pause lasts until she clicks "Reveal".
+fn Schedule.at_hosts_pace(round: Round) -> Schedule {
+  Schedule { ..Schedule(round, 0, cue: :start), reveal: Time { cue: :reveal, ms: 0 } }
+}
+
+// The shuffle has the same timing as a lone puzzle's, but there's no pause for guesses.
+fn Schedule.for_replay(round: Round) -> Schedule { Schedule(round, settle_ms) }
+
+// When the cups are up again.
+fn Schedule.lifted(self) -> Time { @reveal.plus(lift_ticks * tick_ms) }
+
 pub fn puzzle_svg(puzzle: Puzzle, pause_seconds: Int) -> Text {
-  round = puzzle.round
   pause_ms = pause_seconds * 1000
-  schedule = Schedule(round, pause_ms)
+  schedule = Schedule(puzzle.round, pause_ms)
+  asking = shown_for(schedule.rest, pause_ms, art.headline(question(puzzle.round)))
+    + art.countdown(schedule.rest, pause_ms)
+  draw_puzzle(puzzle.round, puzzle.score, schedule, asking, none)
+}
+
+pub fn game_puzzle_svg(puzzle: Puzzle, position: Position) -> Text {
+  schedule = Schedule.at_hosts_pace(puzzle.round)
+  asking = shown_between(schedule.rest, schedule.reveal, art.headline(question(puzzle.round)))
+  strip = controls.for_puzzle(position, asked: schedule.rest, lifted: schedule.lifted())
+  draw_puzzle(puzzle.round, puzzle.score, schedule, asking, strip)
+}
+
+// `asking` is the captions of the pause for guesses.
+fn draw_puzzle(round: Round, score: Score, schedule: Schedule, asking: Str, strip: Str?) -> Text {
   on_table = art.mats(round.stage)
     + glimpses_of_keys(round, schedule)
     + cups(round.stage, round.beats, schedule)
 
   captions = shown_until(schedule.rest, art.headline("Follow {the_keys(round)}"))
-    + shown_for(schedule.rest, pause_ms, art.headline(question(round)))
-    + art.countdown(schedule.rest, pause_ms)
-    + shown_from(schedule.reveal.plus(lift_ticks * tick_ms), art.headline(answer(round)))
-    + art.footnote("Follow the Hidden Key · {label(puzzle.score)}")
-  art.document("Follow the Hidden Key", art.solid_cup, round.stage, on_table, captions)
+    + asking
+    + shown_from(schedule.lifted(), art.headline(answer(round)))
+    + art.footnote("Follow the Hidden Key · {label(score)}")
+  art.document("Follow the Hidden Key", art.solid_cup, round.stage, on_table, captions, strip)
 }
 
 // With the program, the seed gives the answer. So a round's puzzle is the same whatever its seed.
@@ -55,10 +82,18 @@ pub proof fn seed_is_private(puzzle: Puzzle, seed: Int, pause_seconds: Int) {
   claim puzzle_svg(Puzzle { ..puzzle, seed }, pause_seconds) == puzzle_svg(puzzle, pause_seconds)
 }
 
-// The shuffle has the same timing as the puzzle's, but there's no pause for guesses.
 pub fn xray_svg(puzzle: Puzzle) -> Text {
-  round = puzzle.round
-  schedule = Schedule(round, settle_ms)
+  draw_xray(puzzle.round, "{label(puzzle.score)} · seed {puzzle.seed}", none)
+}
+
+// Guests see this between rounds, and one round's seed would give them all the rest.
+pub fn game_xray_svg(puzzle: Puzzle, position: Position) -> Text {
+  strip = controls.for_xray(position, lifted: Schedule.for_replay(puzzle.round).lifted())
+  draw_xray(puzzle.round, label(puzzle.score), strip)
+}
+
+fn draw_xray(round: Round, details: Str, strip: Str?) -> Text {
+  schedule = Schedule.for_replay(round)
   on_table = art.mats(round.stage)
     + keys_throughout(round, schedule)
     + cups(round.stage, round.beats, schedule)
@@ -66,8 +101,15 @@ pub fn xray_svg(puzzle: Puzzle) -> Text {
   captions = shown_until(schedule.shuffle, art.headline("X-ray replay"))
     + commentary(round, schedule)
     + shown_from(schedule.rest, art.headline(answer(round)))
-    + art.footnote("X-ray replay · {label(puzzle.score)} · seed {puzzle.seed}")
-  art.document("Follow the Hidden Key: X-ray", art.glass_cup, round.stage, on_table, captions)
+    + art.footnote("X-ray replay · {details}")
+  art.document(
+    "Follow the Hidden Key: X-ray",
+    art.glass_cup,
+    round.stage,
+    on_table,
+    captions,
+    strip,
+  )
 }
 
 // This isn't told where the keys are, so a cup can't look any different for hiding one.

@@ -1,5 +1,6 @@
 import ./helpers { round_of }
 import ./moves { Move }
+import ./svg { after_opening }
 
 fn puzzle_of(start: [Int], moves: [Move]) -> Puzzle {
   Puzzle { round: round_of(5, start, moves), score: Score { speed: 2.0, clearance: 0.46 }, seed: 7 }
@@ -87,4 +88,57 @@ test "the X-ray draws a key's trail while it moves" {
 test "the countdown runs for just the pause" {
   picture = puzzle_svg(puzzle_of([0], [:swap(0, 1), :swap(1, 2)]), 7)
   expect picture.contains("values='480;0' begin='6100ms' dur='7000ms'")
+}
+
+const second_of_five = Position { round: 2, rounds: 5 }
+
+// The lines that draw the table, with everything that moves on it.
+fn table_of(picture: Str) -> Text {
+  rest = picture.cut_text("</defs>").1 else panic("it has definitions")
+  from_table = rest.cut_text("<g transform=").1 else panic("it has a table")
+  from_table.cut_text("<text x='640'").0
+}
+
+test "a game's puzzle is a lone one whose times count from the clicks" {
+  // The shuffle ends at 7.6 seconds, so a lone puzzle lifts its cups at 9.6.
+  puzzle = puzzle_of([0, 4], [:swap(0, 1), :handoff(4, 2), :turn(1, 2, 4)])
+  in_game = table_of(game_puzzle_svg(puzzle, second_of_five))
+  expect in_game.count("begin='start.begin+") + 2 == in_game.count("begin='")
+  expect in_game.replace("start.begin+", "").replace("reveal.begin+0ms", "9600ms")
+    == table_of(puzzle_svg(puzzle, 2))
+}
+
+test "a game's question has no countdown, and its answer waits for the click" {
+  picture = game_puzzle_svg(puzzle_of([0], [:swap(0, 1), :swap(1, 2)]), second_of_five)
+  (asked, revealed) = (Time { cue: :start, ms: 6100 }, Time { cue: :reveal, ms: 0 })
+  expect picture.contains(shown_between(asked, revealed, art.headline("Which cup hides the key?")))
+  expect picture.contains(shown_from(revealed.plus(500), art.headline("The key is under cup 3")))
+  expect not picture.contains("<animate ")
+}
+
+test "a game's replay is a lone round's" {
+  puzzle = puzzle_of([0, 4], [:swap(0, 1), :handoff(4, 2), :turn(1, 2, 4)])
+  expect table_of(game_xray_svg(puzzle, second_of_five)) == table_of(xray_svg(puzzle))
+}
+
+test "a game's pictures say which round they are, and lead to the next" {
+  puzzle = puzzle_of([0], [:swap(0, 1)])
+  position = Position { round: each(1..=3), rounds: 3 }
+  (picture, xray) = (game_puzzle_svg(puzzle, position), game_xray_svg(puzzle, position))
+  expect picture.contains("<a href='round-{position.round}-xray.svg'>")
+
+  is_last = position.round == 3
+  for either in [picture, xray] {
+    expect either.contains(">Round {position.round} of 3<")
+    expect either.contains("<a href='round-{position.round + 1}.svg'>") == not is_last
+    expect either.contains(">Next round<") == not is_last
+    expect either.contains(">That's the game!<") == is_last
+  }
+}
+
+test "neither of a game's pictures has the seed" (seed: Int) {
+  usual = puzzle_of([0], [:swap(0, 1)])
+  puzzle = Puzzle { ..usual, seed }
+  expect game_puzzle_svg(puzzle, second_of_five) == game_puzzle_svg(usual, second_of_five)
+  expect game_xray_svg(puzzle, second_of_five) == game_xray_svg(usual, second_of_five)
 }

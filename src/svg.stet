@@ -7,15 +7,20 @@ import ./motion { ticks_per_second }
 
 pub const tick_ms = 1000 / ticks_per_second
 
-// A time in a picture's animation.
-pub data Time { ms: Int }
+// What a time counts from: the picture being opened, or a click on that cue's `cue_button`.
+pub type Cue = opening | start | reveal
 
-pub fn after_opening(ms: Int) -> Time { Time { ms } }
+// A time in a picture's animation. It never comes unless its cue does.
+pub data Time { cue: Cue, ms: Int }
+
+pub fn after_opening(ms: Int) -> Time { Time { cue: :opening, ms } }
 
 pub fn Time.plus(self, ms: Int) -> Time { Time { ..self, ms: @ms + ms } }
 
 // As an animation's `begin` attribute has it.
-pub fn Time.offset(self) -> Text { "{@ms}ms" }
+pub fn Time.offset(self) -> Text {
+  if @cue is :opening { "{@ms}ms" } else { "{@cue.name}.begin+{@ms}ms" }
+}
 
 pub fn placed(at: Point, content: Str) -> Text {
   "<g transform='translate({at.x} {at.y})'>{content}</g>\n"
@@ -33,6 +38,23 @@ pub fn shown_for(start: Time, length: Int, content: Str) -> Text {
   show = "<set attributeName='visibility' to='visible' begin='{start.offset()}' dur='{length}ms'/>"
   "<g visibility='hidden'>{show}{content}</g>\n"
 }
+
+// For an `end` that has another cue, and so no known length. It mustn't come before `start`.
+pub fn shown_between(start: Time, end: Time, content: Str) -> Text {
+  shown_from(start, "<set attributeName='visibility' to='hidden' begin='{end.offset()}'/>{content}")
+}
+
+// It can be clicked from `start` on, and then vanishes. Times count from that vanishing and not
+// from the click, since it happens only once however many clicks there are.
+pub fn cue_button(cue: Cue, start: Time, content: Str) -> Text {
+  button = "{cue.name}Button"
+  show = "<set attributeName='visibility' to='visible' begin='{start.offset()}'/>"
+  vanish = "<set id='{cue.name}' attributeName='visibility' to='hidden' begin='{button}.click' restart='never'/>"
+  "<g id='{button}' visibility='hidden' cursor='pointer'>{show}{vanish}{content}</g>\n"
+}
+
+// Opens a picture in the same folder, wherever that has been moved to.
+pub fn link(name: Str, content: Str) -> Text { "<a href='{name}'>{content}</a>" }
 
 // What an element does at the end of its track: it stays there, or is back where it was `placed`.
 pub table Ending | fill: Str {
