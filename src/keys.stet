@@ -15,13 +15,15 @@ fn color(key: Int) -> Color { Color.all[key % Color.all.size] }
 
 pub fn fill(key: Int) -> Str { color(key).fill }
 
+pub fn color_name(key: Int) -> Str { color(key).name }
+
 // A to Z, and then AA, AB and so on.
 pub fn letter(key: Int) -> Text {
   last = Char(u8(Int('A') + key % 26))
   if key < 26 { "{last}" } else { "{letter(key / 26 - 1)}{last}" }
 }
 
-pub fn name(key: Int) -> Text { "{color(key).name} key {letter(key)}" }
+pub fn name(key: Int) -> Text { "{color_name(key)} key {letter(key)}" }
 
 expect [0, 25, 26, 27, 701, 702].map(key => letter(key)) == ["A", "Z", "AA", "AB", "ZZ", "AAA"]
 expect name(1) == "blue key B"
