@@ -13,8 +13,24 @@ pub data Unmade { round: Int, is_out_of_time: Bool }
 // Which round of a game this is, counting from 1.
 pub data Position { round: Int, rounds: Int }
 
-pub fn puzzle_name(round: Int) -> Text { "round-{round}.svg" }
-pub fn xray_name(round: Int) -> Text { "round-{round}-xray.svg" }
+// These are written out because a save refuses to replace a link whose name was built from data.
+const names: List<(Literal, Literal)> = [
+  ("round-1.svg", "round-1-xray.svg"),
+  ("round-2.svg", "round-2-xray.svg"),
+  ("round-3.svg", "round-3-xray.svg"),
+  ("round-4.svg", "round-4-xray.svg"),
+  ("round-5.svg", "round-5-xray.svg"),
+  ("round-6.svg", "round-6-xray.svg"),
+  ("round-7.svg", "round-7-xray.svg"),
+  ("round-8.svg", "round-8-xray.svg"),
+  ("round-9.svg", "round-9-xray.svg"),
+  ("round-10.svg", "round-10-xray.svg"),
+  ("round-11.svg", "round-11-xray.svg"),
+  ("round-12.svg", "round-12-xray.svg"),
+]
+
+pub fn puzzle_name(round: Int) -> Literal { names[round - 1].0 }
+pub fn xray_name(round: Int) -> Literal { names[round - 1].1 }
 
 // Whether there's a seed for each round.
 pub fn can_count_on(seed: Int, rounds: Int) -> Bool { i128(seed) + rounds - 1 <= Int.max_value() }

@@ -1,4 +1,6 @@
-// Builds rounds by hand.
+// Builds rounds by hand, and sets up and inspects folders.
+import file_details
+import io
 import ./beat { Beat }
 import ./motion { Style }
 import ./moves { Move }
@@ -21,4 +23,41 @@ pub fn round_of(
   }
 
   round
+}
+
+pub fn mode_of(file: Path) -> Int? { (try file_details.metadata(file, follow: true)).mode & 0o777 }
+
+// What may already have a picture's name.
+pub table Occupant | can_be_replaced: Bool {
+  nothing          | true
+  plain            | true
+  private          | true
+  link             | true
+  read_only        | false
+  folder           | false
+}
+
+pub fn occupy(file: Path, occupant: Occupant) {
+  elsewhere: Path = "{file}.other"
+  io.save(elsewhere, "another picture")
+  if occupant is :plain | :private | :read_only { io.save(file, "an old picture") }
+  match occupant {
+    :nothing | :plain => {}
+    :private => file_details.chmod(file, 0o600)
+    :read_only => file_details.chmod(file, 0o444)
+    :link => file_details.make_symlink(elsewhere, at: file)
+    :folder => io.make_folders(file)
+  }
+}
+
+// The permissions and contents of everything in a folder and below it.
+pub fn everything_in(folder: Path) -> Map<Text, (Int?, Text)> {
+  var found = Map<Text, (Int?, Text)>()
+  for entry in io.walk(folder, _ => true) {
+    file = folder.inside(entry.name) else panic("it was listed")
+    found[entry.name] =
+      (mode_of(file), if entry.stat.kind is :folder { "" } else { io.read_text(file) })
+  }
+
+  found
 }

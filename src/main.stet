@@ -2,6 +2,7 @@ import cli
 import io
 import ./composer { Difficulty, Request, TooShort, TooSlow, compose }
 import ./pictures
+import ./protection { check_not_protected }
 import ./report
 
 const most_cups = 50
@@ -154,11 +155,6 @@ fn save_pictures(folder: Path, puzzle_svg: Str, xray_svg: Str) {
     remove_drafts(folder) catch _ {}  // The first failure is the one to report.
     fail e
   }
-}
-
-// A rename would replace even a file that this user may not write.
-fn check_not_protected(file: Path) {
-  if io.stat_no_follow(file)?.kind == :file { _ = io.open_to_write(file, create: false) }
 }
 
 fn remove_drafts(folder: Path) {

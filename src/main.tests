@@ -4,6 +4,7 @@ import server/scenarios {
   CommandResult, check_concurrent, read_file, set_disk_fault, run_command, write_file,
 }
 import system { FakeDisk }
+import ./helpers { Occupant, everything_in, mode_of, occupy }
 
 fn with_tool(scene: fn()) { scenarios.run(main, autostart: false, scene) }
 
@@ -242,8 +243,6 @@ test "a full disk leaves the earlier round's X-ray"
   expect saved_text("party/xray.svg") == "old X-ray"
 }
 
-fn mode_of(file: Path) -> Int? { (try file_details.metadata(file, follow: true)).mode & 0o777 }
-
 test "an X-ray that guests can't read stays that way"
     with Fs, Disk, FileInfo, FileControl = FakeDisk.new() {
   save_pictures("party", "old puzzle", "old X-ray")
@@ -260,41 +259,6 @@ test "saving over links doesn't mix two rounds in the folder that they lead to"
   save_pictures(".", "new puzzle", "new X-ray")
   pair = (saved_text("party/puzzle.svg"), saved_text("party/xray.svg"))
   expect pair is ("old puzzle", "old X-ray") | ("new puzzle", "new X-ray")
-}
-
-// What may already have a picture's name.
-table Occupant | can_be_replaced: Bool {
-  nothing      | true
-  plain        | true
-  private      | true
-  link         | true
-  read_only    | false
-  folder       | false
-}
-
-fn occupy(file: Path, occupant: Occupant) {
-  elsewhere: Path = "{file}.other"
-  io.save(elsewhere, "another picture")
-  if occupant is :plain | :private | :read_only { io.save(file, "an old picture") }
-  match occupant {
-    :nothing | :plain => {}
-    :private => file_details.chmod(file, 0o600)
-    :read_only => file_details.chmod(file, 0o444)
-    :link => file_details.make_symlink(elsewhere, at: file)
-    :folder => io.make_folders(file)
-  }
-}
-
-// The permissions and contents of everything in a folder and below it.
-fn everything_in(folder: Path) -> Map<Text, (Int?, Text)> {
-  var found = Map<Text, (Int?, Text)>()
-  for entry in io.walk(folder, _ => true) {
-    file = folder.inside(entry.name) else panic("it was listed")
-    found[entry.name] =
-      (mode_of(file), if entry.stat.kind is :folder { "" } else { io.read_text(file) })
-  }
-
-  found
 }
 
 test "a save changes just the two pictures' contents, or is refused and changes nothing"
