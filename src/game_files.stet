@@ -26,6 +26,7 @@ pub fn draw_game(puzzles: [Puzzle], key_count: Int) -> List<Picture> {
   drawn
 }
 
+// Check warns that it can't trace a stored Literal, but each is a plain name within the folder.
 fn file(folder: Path, name: Literal) -> Path { "{folder}/{name}" }
 
 // Where a picture is written, before it takes its name.

@@ -1,51 +1,77 @@
 import cli
 import io
-import ./composer { Difficulty, Request, TooShort, TooSlow, compose }
+import ./composer { Difficulty, Request, TooSlow, compose, deadline_from_now }
+import ./game { Plan, can_count_on, compose_game, most_rounds }
+import ./game_files { draw_game, save_game }
 import ./pictures
 import ./protection { check_not_protected }
 import ./report
 
 const most_cups = 50
 const most_seconds = 600
+const usual_pause = 10
 
 // These aren't u32s, since a negative number would then be refused with advice to try 0.
 type Count = Int where it >= 1, "has to be at least 1"
 type Seconds = Count where it <= most_seconds
 type Several = Int where it >= 2, "has to be at least 2"
 type Cups = Several where it <= most_cups
+type Rounds = Count where it <= most_rounds
 
 // Makes a round of Follow the Hidden Key, as puzzle.svg and xray.svg.
+// With --rounds it makes a game, of at most 5 keys and 60 seconds a round. That's round-N.svg and
+// round-N-xray.svg for each round, and card.svg to print for the guests. Open round-1.svg in a
+// browser, and click Start, Reveal and Next round when the room is ready.
 data Options {
   cups: Cups = 5,              // how many cups
   keys: Count = 1,             // how many keys
   length: Seconds = 15,        // how long the cups are shuffled for
   difficulty: Difficulty = 5,  // from 1, slow and wide, to 10, fast and close
-  pause: Seconds = 10,         // how long guests have to guess
+  rounds: Rounds?,             // make a game of this many rounds
+  final: Difficulty?,          // the difficulty that a game rises to (--difficulty by default)
+  pause: Seconds?,             // how long guests have to guess, if not in a game (10 by default)
   out: cli.File?,              // where to write, in place of this folder
-  seed: Int?,                  // repeats an earlier round
+  seed: Int?,                  // repeats an earlier round or game
   answer: Bool,                // also print the moves and the answer
-} where keys <= cups, "there can't be more keys than cups"
+}
+  where rounds is none or keys <= 5, "--keys must be at most 5 in a game",
+    rounds is none or length <= 60, "--length must be at most 60 in a game",
+    rounds is none or pause is none, "--pause can't be used with --rounds",
+    final is none or (rounds else 1) >= 2, "--final needs a game of at least 2 --rounds",
+    (final else difficulty) >= difficulty, "--final can't be lower than --difficulty",
+    can_count_on(seed else 0, rounds else 1), "--seed is too large to give each round the next one",
+    keys <= cups, "there can't be more keys than cups"
 
 Options is cli.Cli {
   cups as "-c --cups N",
   keys as "-k --keys N",
   length as "-l --length SECONDS",
   difficulty as "-d --difficulty LEVEL",
+  rounds as "--rounds N",
+  final as "--final LEVEL",
   pause as "-p --pause SECONDS",
   out as "-o --out FOLDER",
   seed as "-s --seed N"
 }
 
-// A run composes one round, and it's the one that the host asked for.
-claim before compose(_, _) { not compose called }
+spec fn is_asked_for(request: Request, seed: Int, options: Options) -> Bool {
+  request.cups == options.cups
+    and request.keys == options.keys
+    and request.seconds == options.length
+    and request.difficulty == options.difficulty
+    and (options.seed is none or options.seed == some(seed))
+}
+
+spec fn is_game() -> Bool {
+  any cli.read<Options>(_, _, _, _, _) returned options { options.rounds is not none }
+}
+
+// Without --rounds, a run composes one round, and it's the one that the host asked for.
+claim before compose(_, _) { is_game() or not compose called }
 
 claim before compose(request, seed) {
-  any cli.read<Options>(_, _, _, _, _) returned options {
-    request.cups == options.cups
-      and request.keys == options.keys
-      and request.seconds == options.length
-      and request.difficulty == options.difficulty
-      and (options.seed is none or options.seed == some(seed))
+  is_game() or any cli.read<Options>(_, _, _, _, _) returned options {
+    is_asked_for(request, seed, options)
   }
 }
 
@@ -53,13 +79,13 @@ claim before compose(request, seed) {
 claim before compose(request, _) {
   request.cups <= 50
     and request.seconds <= 600
-    and any cli.read<Options>(_, _, _, _, _) returned options { options.pause <= 600 }
+    and any cli.read<Options>(_, _, _, _, _) returned options { (options.pause else 10) <= 600 }
 }
 
 // Both pictures, the summary and the answer sheet are made from that round, unchanged.
 claim before pictures.puzzle_svg(drawn, pause) {
   (any compose(_, _) returned puzzle { identical(drawn, puzzle) })
-    and any cli.read<Options>(_, _, _, _, _) returned options { pause == options.pause }
+    and any cli.read<Options>(_, _, _, _, _) returned options { pause == (options.pause else 10) }
 }
 
 claim before pictures.xray_svg(drawn) {
@@ -71,12 +97,12 @@ claim before report.summary(told) {
 }
 
 claim before report.answer_sheet(told) {
-  (any compose(_, _) returned puzzle { identical(told, puzzle.round) })
+  (is_game() or any compose(_, _) returned puzzle { identical(told, puzzle.round) })
     and any cli.read<Options>(_, _, _, _, _) returned options { options.answer }
 }
 
 // Those pictures are all that it saves, and they go where the host asked.
-claim never uses files except [save_pictures]
+claim never uses files except [save_pictures, save_game]
 
 claim before save_pictures(_, puzzle_svg, xray_svg) {
   (any pictures.puzzle_svg(_, _) returned drawn { puzzle_svg == drawn })
@@ -168,6 +194,7 @@ fn with_limits(mistake: cli.Error) -> cli.Error {
   (least, most) = match "{mistake.name}" {
     "--cups" => (2, most_cups)
     "--length" | "--pause" => (1, most_seconds)
+    "--rounds" => (1, most_rounds)
     else => return mistake
   }
 
@@ -183,25 +210,51 @@ fn main() -> u8 {
     difficulty: options.difficulty,
   }
 
-  puzzle = compose(request, options.seed else Random.below(1_000_000)) catch e {
-    return io.report(1, match e {
-      TooShort(_) => "hidden-key: found no fair round of that difficulty in so short a time, so try a greater --length"
-      TooSlow(_) =>
-        "hidden-key: took too long to find a fair round, so try another --seed or a smaller round"
-    })
+  seed = options.seed else Random.below(1_000_000)
+  folder: Path = if options.out is some(out) { out.path() } else { "." }
+  if options.rounds is some(rounds) {
+    plan = Plan { first: request, rounds, final: options.final else options.difficulty, seed }
+    make_game(plan, folder, options.answer)
+  } else {
+    make_round(request, seed, options.pause else usual_pause, folder, options.answer)
+  }
+}
+
+fn make_round(request: Request, seed: Int, pause: Int, folder: Path, tells_answer: Bool) -> u8 {
+  puzzle = compose(request, seed) catch e {
+    return io.report(1, "hidden-key: {refusal(is_out_of_time: e is TooSlow(_))}")
   }
 
-  folder: Path = if options.out is some(out) { out.path() } else { "." }
-  save_pictures(
-    folder,
-    pictures.puzzle_svg(puzzle, options.pause),
-    pictures.xray_svg(puzzle),
-  ) catch e {
+  save_pictures(folder, pictures.puzzle_svg(puzzle, pause), pictures.xray_svg(puzzle)) catch e {
     return io.report(3, "hidden-key: {e}")
   }
 
   var text = report.summary(puzzle)
-  if options.answer { text.add("\n{report.answer_sheet(puzzle.round)}") }
+  if tells_answer { text.add("\n{report.answer_sheet(puzzle.round)}") }
+  print(text)
+}
+
+fn make_game(plan: Plan, folder: Path, tells_answer: Bool) -> u8 {
+  deadline = deadline_from_now()
+  puzzles = compose_game(plan, deadline) catch e {
+    return io.report(1, "hidden-key: round {e.round}: {refusal(e.is_out_of_time)}")
+  }
+
+  save_game(folder, draw_game(puzzles, plan.first.keys), deadline) catch e {
+    return io.report(3, "hidden-key: {e}")
+  }
+
+  var text = report.game_summary(puzzles)
+  if tells_answer { text.add(report.game_answer_sheets(puzzles)) }
+  print(text)
+}
+
+table refusal(is_out_of_time: Bool) -> LogLine {
+  false => "found no fair round of that difficulty in so short a time, so try a greater --length"
+  true  => "took too long to find a fair round, so try another --seed or a smaller round"
+}
+
+fn print(text: Str) -> u8 {
   io.write_stdout(text) catch e { return io.report(3, "hidden-key: output was lost: {e}") }
   0
 }

@@ -78,19 +78,31 @@ test "a seed that a host has kept still makes its round" with scenarios {
   })
 }
 
-table Mistake | arguments: Str  | message: Str {
-  one_cup     | "-c 1"          | "has to be at least 2"
-  minus_cups  | "-c -1"         | "has to be at least 2"
-  no_keys     | "-k 0"          | "has to be at least 1"
-  many_cups   | "-c 51"         | "--cups must be at most 50"
-  too_long    | "-l 601"        | "--length must be at most 600"
-  long_pause  | "-p 601"        | "--pause must be at most 600"
-  many_keys   | "-c 3 -k 4"     | "there can't be more keys than cups"
-  no_length   | "-l 0"          | "has to be at least 1"
-  no_pause    | "-p 0"          | "has to be at least 1"
-  huge_pause  | "-p 4294967296" | "--pause must be at most 600"
-  too_easy    | "-d 0"          | "has to be from 1 to 10"
-  too_hard    | "-d 11"         | "has to be from 1 to 10"
+table Mistake | arguments: Str                      | message: Str {
+  one_cup     | "-c 1"                              | "has to be at least 2"
+  minus_cups  | "-c -1"                             | "has to be at least 2"
+  no_keys     | "-k 0"                              | "has to be at least 1"
+  many_cups   | "-c 51"                             | "--cups must be at most 50"
+  too_long    | "-l 601"                            | "--length must be at most 600"
+  long_pause  | "-p 601"                            | "--pause must be at most 600"
+  many_keys   | "-c 3 -k 4"                         | "there can't be more keys than cups"
+  no_length   | "-l 0"                              | "has to be at least 1"
+  no_pause    | "-p 0"                              | "has to be at least 1"
+  huge_pause  | "-p 4294967296"                     | "--pause must be at most 600"
+  too_easy    | "-d 0"                              | "has to be from 1 to 10"
+  too_hard    | "-d 11"                             | "has to be from 1 to 10"
+  no_rounds   | "--rounds 0"                        | "has to be at least 1"
+  many_rounds | "--rounds 13"                       | "--rounds must be at most 12"
+  huge_rounds | "--rounds 99999999999999999999"     | "--rounds has to be from 1 to 12"
+  game_keys   | "--rounds 2 -c 9 -k 6"              | "--keys must be at most 5"
+  game_cups   | "--rounds 2 -k 6"                   | "--keys must be at most 5"
+  game_length | "--rounds 1 -l 61"                  | "--length must be at most 60 "
+  game_pause  | "--rounds 3 --pause 10"             | "--pause can't be used"
+  lone_final  | "--final 5"                         | "--final needs"
+  one_final   | "--rounds 1 --final 5"              | "--final needs"
+  low_final   | "--rounds 3 -d 6 --final 5"         | "--final can't be lower"
+  high_final  | "--rounds 3 --final 11"             | "--final"
+  last_seed   | "--rounds 3 -s 9223372036854775806" | "--seed is too large"
 }
 
 test "a wrong option is refused" with scenarios {
@@ -137,10 +149,22 @@ test "a number with too many digits to read is refused with the limits too" with
 }
 
 test "the help gives each limit" with scenarios {
-  (option, most) = each(("--cups", 50), ("--length", 600), ("--pause", 600))
+  (option, most) = each(("--cups", 50), ("--length", 600), ("--pause", 600), ("--rounds", 12))
   with_tool(() => {
     help = run_command("--help").stdout
     expect help.lines().any(line => line.contains(option) and line.contains("(at most {most})"))
+  })
+}
+
+test "the help explains games" with scenarios {
+  words = each("--final", "5 keys and 60 seconds", "round-1.svg", "card.svg", "Start", "Reveal")
+  with_tool(() => { expect run_command("--help").stdout.contains(words) })
+}
+
+test "the pause is 10 seconds unless it's given" with scenarios {
+  with_tool(() => {
+    expect run_command("-s 1").exit_code == 0 and run_command("-s 1 -p 10 -o ten").exit_code == 0
+    expect read_file("puzzle.svg") == read_file("ten/puzzle.svg")
   })
 }
 
@@ -282,4 +306,141 @@ test "a save changes just the two pictures' contents, or is refused and changes 
 
   expect everything_in(".") == expected
   expect is_saved == (at_puzzle.can_be_replaced and at_xray.can_be_replaced and room > 20_000)
+}
+
+test "a game's summary has a line for each round" with scenarios {
+  with_tool(() => {
+    expect run_command("--rounds 3 --difficulty 2 --final 7 --seed 42").stdout == """
+      Game of 3 rounds: 5 cups, 1 key, 15 seconds each, seed 42
+      Round 1: difficulty 2.2, 11 moves
+      Round 2: difficulty 4.8, 20 moves
+      Round 3: difficulty 7.0, 31 moves
+
+      """
+
+    expect run_command("--rounds 1 --seed 1").stdout == """
+      Game of 1 round: 5 cups, 1 key, 15 seconds each, seed 1
+      Round 1: difficulty 5.2, 21 moves
+
+      """
+
+    expect run_command(
+      "--rounds 12 --cups 50 --keys 5 --length 60 --difficulty 1 --final 10 --seed 100"
+    ).stdout == """
+      Game of 12 rounds: 50 cups, 5 keys, 60 seconds each, seed 100
+      Round 1: difficulty 1.1, 211 moves
+      Round 2: difficulty 2.1, 303 moves
+      Round 3: difficulty 3.2, 449 moves
+      Round 4: difficulty 3.2, 454 moves
+      Round 5: difficulty 4.0, 610 moves
+      Round 6: difficulty 5.1, 766 moves
+      Round 7: difficulty 6.1, 1,037 moves
+      Round 8: difficulty 7.2, 1,363 moves
+      Round 9: difficulty 8.2, 1,717 moves
+      Round 10: difficulty 7.9, 1,698 moves
+      Round 11: difficulty 9.0, 2,151 moves
+      Round 12: difficulty 9.9, 2,636 moves
+
+      """
+  })
+}
+
+test "a game's answer sheets follow its summary" with scenarios {
+  with_tool(() => {
+    expect run_command(
+      "--rounds 2 --cups 4 --keys 2 --length 8 --difficulty 1 --final 3 --seed 7 --answer"
+    ).stdout == """
+      Game of 2 rounds: 4 cups, 2 keys, 8 seconds each, seed 7
+      Round 1: difficulty 1.0, 5 moves
+      Round 2: difficulty 2.8, 7 moves
+
+      Round 1
+      The gold key A starts under cup 2.
+      The blue key B starts under cup 1.
+         0.0 s  feint 2 and 1
+         1.7 s  feint 3 and 1
+         3.3 s  swap 4 and 2
+         5.0 s  swap 3 and 1
+         6.6 s  turn 4 to 2 to 3
+      The gold key A ends under cup 2.
+      The blue key B ends under cup 4.
+
+      Round 2
+      The gold key A starts under cup 3.
+      The blue key B starts under cup 1.
+         0.0 s  turn 2 to 1 to 3
+         1.0 s  swap 4 and 3
+         2.1 s  hand off from 2 to 3
+         3.3 s  swap 1 and 2
+         4.6 s  swap 4 and 3
+         5.8 s  swap 1 and 2
+         6.8 s  swap 4 and 2
+      The gold key A ends under cup 2.
+      The blue key B ends under cup 3.
+
+      """
+  })
+}
+
+test "a game's printed seed repeats it" with scenarios {
+  with_tool(() => {
+    first = run_command("--rounds 2 --answer")
+    seed = first.stdout.lines()[0].cut_last(' ').1 else panic("the line ends with the seed")
+    expect first.exit_code == 0 and run_command("--rounds 2 --answer --seed {seed}") == first
+  })
+}
+
+const game_of_two: List<Text> = [
+  "card.svg", "round-1.svg", "round-1-xray.svg", "round-2.svg", "round-2-xray.svg",
+]
+
+test "a game is saved in the folder that's named, with no seed in it" with scenarios {
+  with_tool(() => {
+    expect run_command("--rounds 2 -l 8 -s 9223372036854775806 --out party").exit_code == 0
+    for name in game_of_two {
+      picture = read_file("party/{name}") else panic("it was saved")
+      expect not picture.contains("92233720") and not picture.contains("seed")
+    }
+
+    expect run_command("--rounds 2 -l 8 -s 1").exit_code == 0
+    expect read_file("card.svg") == read_file("party/card.svg")
+    expect read_file("puzzle.svg") is none and read_file("party/puzzle.svg") is none
+  })
+}
+
+test "a refused game leaves the old one whole" with scenarios {
+  with_tool(() => {
+    for name in game_of_two { write_file(name, "old") }
+    expect run_command("--rounds 3 -c 9 -k 5 -l 4 -d 1 -s 14") == CommandResult {
+      exit_code: 1,
+      stderr: "hidden-key: round 2: found no fair round of that difficulty in so short a time, so try a greater --length\n",
+    }
+
+    expect run_command("--rounds 13").exit_code == 2
+
+    write_file("round-9.svg/inside", "a folder can't be removed")
+    result = run_command("--rounds 1")
+    expect result.exit_code == 3 and result.stdout == "" and result.stderr.contains("round-9.svg")
+    expect game_of_two.all(name => read_file(name) == "old")
+  })
+}
+
+test "a game and a lone round leave each other's files alone" with scenarios {
+  with_tool(() => {
+    for name in game_of_two { write_file(name, "old") }
+    expect run_command("-l 6 -s 1").exit_code == 0
+    expect game_of_two.all(name => read_file(name) == "old")
+
+    lone = (read_file("puzzle.svg"), read_file("xray.svg"))
+    expect run_command("--rounds 1").exit_code == 0
+    expect (read_file("puzzle.svg"), read_file("xray.svg")) == lone
+    expect read_file("round-2.svg") is none
+  })
+}
+
+test "two games at once leave just one of them" with scenarios {
+  with_tool(() => {
+    // The first is paused for so long that the second may give up, and is then run again.
+    check_concurrent("--rounds 2 -c 2 -l 3 -s 1", "--rounds 1 -c 2 -l 3 -s 3", busy: ["busy"])
+  })
 }
