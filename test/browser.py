@@ -72,6 +72,10 @@ class Box(namedtuple("Box", "text left top right bottom")):
         return (other.left <= self.left and self.right <= other.right
                 and other.top <= self.top and self.bottom <= other.bottom)
 
+    def overlaps(self, other):
+        return (self.left < other.right and other.left < self.right
+                and self.top < other.bottom and other.top < self.bottom)
+
 
 SCREEN = Box("", 0, 0, WIDTH, HEIGHT)
 
@@ -120,11 +124,24 @@ class Browser:
     def open(self, path):
         """Waits for the picture to start playing by itself, and then pauses it."""
         self.post("Page.navigate", url=pathlib.Path(path).resolve().as_uri())
+        self.wait_for_picture()
+
+    def wait_for_picture(self):
         self.wait_for("method", "Page.loadEventFired")
         self.call("""async () => {
           while (document.documentElement.getCurrentTime() == 0) await new Promise(requestAnimationFrame)
           document.documentElement.pauseAnimations()
         }""")
+
+    def click(self, x, y, count=1):
+        """`count` is 2 for the second half of a double click. This doesn't wait for the effect."""
+        for change in ("mousePressed", "mouseReleased"):
+            self.post("Input.dispatchMouseEvent", type=change, x=x, y=y, button="left", clickCount=count)
+
+    def settle(self):
+        """Waits until the browser has dealt with the last thing that was posted, and drawn it."""
+        self.wait_for("id", self.sent)
+        self.call("async () => { for (const _ of [1, 2]) await new Promise(requestAnimationFrame) }")
 
     def frames(self, times):
         return self.call(FRAMES, list(times))

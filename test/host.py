@@ -18,3 +18,8 @@ def make_round(request):
     print(options, flush=True)
     text = subprocess.check_output([os.environ["PROGRAM"], "--answer", *options.split()], text=True)
     return Sheet(text, answer=dict(re.findall(r"key (\w+) ends under cup (\d+)", text)))
+
+
+def make_game(options):
+    print(options, flush=True)
+    subprocess.check_output([os.environ["PROGRAM"], *options.split()])
