@@ -40,7 +40,7 @@ fn grid(rounds: Int, key_count: Int) -> Text {
 
   var drawing = words("Round", middles[0], grid_top - 3)
   for key in 0..key_count {
-    drawing.add(words(keys.letter(key), middles[key + 1], grid_top - 10, size: 7))
+    drawing.add(words(keys.letter(key), middles[key + 1], grid_top - 11, size: 7))
     drawing.add(words(keys.color_name(key), middles[key + 1], grid_top - 3))
   }
 

@@ -37,6 +37,12 @@ expect_exit 0 timeout 10 "$PROGRAM" --cups 50 --keys 50 --length 600 --difficult
 expect_exit 1 timeout 10 "$PROGRAM" --cups 50 --keys 50 --length 7 --difficulty 1 --seed 1
 expect_text err 'try a greater --length'
 
+# The largest game is made within 10 seconds too, and a smaller one then takes its place.
+expect_exit 0 timeout 10 "$PROGRAM" --rounds 12 --cups 50 --keys 5 --length 60 --difficulty 10 --seed 1 --out game
+expect_text game/round-12-xray.svg 'Round 12 of 12'
+expect_exit 0 "$PROGRAM" --rounds 1 --out game
+test "$(LC_ALL=C ls -A game | tr '\n' ' ')" = 'card.svg round-1-xray.svg round-1.svg '
+
 expect_exit 2 timeout 10 "$PROGRAM" --cups 4000000000 --out huge
 expect_text err '--cups must be at most 50'
 test ! -e huge
