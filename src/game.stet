@@ -11,7 +11,7 @@ pub data Plan { first: Request, rounds: Int, final: Difficulty, seed: Int }
 pub data Unmade { round: Int, is_out_of_time: Bool }
 
 // Which round of a game this is, counting from 1.
-pub data Position { round: Int, rounds: Int }
+pub data Position { round: Int, rounds: Int } where 1 <= round <= rounds <= most_rounds
 
 // These are written out because a save refuses to replace a link whose name was built from data.
 const names: List<(Literal, Literal)> = [
@@ -35,9 +35,40 @@ pub fn xray_name(round: Int) -> Literal { names[round - 1].1 }
 // Whether there's a seed for each round.
 pub fn can_count_on(seed: Int, rounds: Int) -> Bool { i128(seed) + rounds - 1 <= Int.max_value() }
 
+// The level is within half of the line from the first level to the last, and a half rounds up.
+spec fn rises_evenly(plan: Plan, n: Int, level: Int) -> Bool {
+  steps = plan.rounds - 1
+  on_line = plan.first.difficulty * (steps - n) + plan.final * n
+  if steps == 0 {
+    level == plan.first.difficulty
+  } else {
+    -steps < 2 * (level * steps - on_line) <= steps
+  }
+}
+
+// The first and last rounds are as hard as was asked, and no round is easier than an earlier one.
+pub proof fn never_gets_easier(plan: Plan, earlier: Int, later: Int) {
+  require 0 <= earlier < later < plan.rounds
+  claim plan.level(0) == plan.first.difficulty and plan.level(plan.rounds - 1) == plan.final
+  claim plan.level(earlier) <= plan.level(later)
+}
+
+// `puzzle` came from `compose`, as a lone round does, for the options of the round at index n.
+spec fn is_composed(plan: Plan, n: Int, puzzle: Puzzle) -> Bool {
+  any compose(request, seed, _) returned composed {
+    identical(composed, puzzle)
+      and request.cups == plan.first.cups
+      and request.keys == plan.first.keys
+      and request.seconds == plan.first.seconds
+      and rises_evenly(plan, n, request.difficulty)
+      and seed == plan.seed + n
+  }
+}
+
 // The difficulty of the round at index n. Halves round up.
 fn Plan.level(self, n: Int) -> Difficulty {
   require 0 <= n < @rounds
+  claim rises_evenly(self, n, result)
 
   if n == 0 { return @first.difficulty }
   steps = @rounds - 1
@@ -46,8 +77,16 @@ fn Plan.level(self, n: Int) -> Difficulty {
 
 // All the rounds share the one deadline.
 pub fn compose_game(plan: Plan, deadline: MonotonicTime) -> List<Puzzle> {
+  claim if succeeds {
+    result.size == plan.rounds and every n in 0..plan.rounds { is_composed(plan, n, result[n]) }
+  }
+
+  claim before compose(_, _, given) { given == some(deadline) }
+
   var puzzles = List<Puzzle>()
   for n in 0..plan.rounds {
+    invariant puzzles.size == n and every done in 0..n { is_composed(plan, done, puzzles[done]) }
+
     request = Request { ..plan.first, difficulty: plan.level(n) }
     puzzle = compose(request, plan.seed + n, deadline) catch e {
       fail Unmade { round: n + 1, is_out_of_time: e is TooSlow(_) }

@@ -15,7 +15,15 @@ const all_names: List<Literal> = [card_name]
 
 pub data Picture { name: Literal, svg: Text }
 
+spec fn is_at(puzzles: [Puzzle], position: Position, puzzle: Puzzle) -> Bool {
+  position.rounds == puzzles.size and identical(puzzle, puzzles[position.round - 1])
+}
+
 pub fn draw_game(puzzles: [Puzzle], key_count: Int) -> List<Picture> {
+  // Each round is drawn unchanged, and is told its own number.
+  claim before game_puzzle_svg(puzzle, position) { is_at(puzzles, position, puzzle) }
+  claim before game_xray_svg(puzzle, position) { is_at(puzzles, position, puzzle) }
+
   var drawn: List<Picture> = [Picture { name: card_name, svg: card_svg(puzzles.size, key_count) }]
   for n, puzzle in puzzles {
     position = Position { round: n + 1, rounds: puzzles.size }
@@ -36,6 +44,48 @@ fn draft(folder: Path, name: Literal) -> Path { "{folder}/.{name}.draft" }
 // interrupted, it never leaves pictures of two games. It waits for another run until `deadline`.
 pub fn save_game(folder: Path, drawn: [Picture], deadline: MonotonicTime) {
   require every picture in drawn { all_names.has(picture.name) }
+  claim never uses files except [
+    io.make_folders,
+    io.lock,
+    io.stat_no_follow,
+    io.open_to_write,
+    io.stage,
+    io.remove,
+    io.rename,
+    io.sync,
+  ]
+
+  claim before io.open_to_write(_, creates, _) { not creates }
+  claim before io.stage(path, contents, at, _) {
+    any picture in drawn {
+      path == file(folder, picture.name)
+        and contents == picture.svg.bytes
+        and at == draft(folder, picture.name)
+    }
+  }
+
+  // Nothing of the old game is lost until all of the new one has been written, and nothing else is.
+  claim before io.remove(path, _) {
+    (any name in all_names { path == draft(folder, name) })
+      or ((any name in all_names { path == file(folder, name) })
+        and (every picture in drawn { io.stage(file(folder, picture.name), _, _, true) returned _ })
+        and not io.rename called)
+  }
+
+  // All of the old game is gone, for good, before any of the new one appears.
+  claim before io.sync(_) {
+    every name in all_names { io.remove(file(folder, name), _) returned _ }
+  }
+
+  claim before io.rename(from, to, _) {
+    io.sync(folder) returned _ and any picture in drawn {
+      from == draft(folder, picture.name) and to == file(folder, picture.name)
+    }
+  }
+
+  claim if succeeds {
+    every picture in drawn { io.rename(_, file(folder, picture.name), _) returned _ }
+  }
 
   io.make_folders(folder)
   _lock = io.lock("{folder}/", wait: max(deadline - Clock.monotonic(), 0s))

@@ -1,6 +1,6 @@
 import cli
 import io
-import ./composer { Difficulty, Request, TooSlow, compose, deadline_from_now }
+import ./composer { Difficulty, Puzzle, Request, TooSlow, compose, deadline_from_now }
 import ./game { Plan, can_count_on, compose_game, most_rounds }
 import ./game_files { draw_game, save_game }
 import ./pictures
@@ -101,6 +101,32 @@ claim before report.answer_sheet(told) {
     and any cli.read<Options>(_, _, _, _, _) returned options { options.answer }
 }
 
+// With --rounds, a run composes one game, and it's the one that the host asked for.
+claim before compose_game(plan, _) {
+  not compose_game called and any cli.read<Options>(_, _, _, _, _) returned options {
+    is_asked_for(plan.first, plan.seed, options)
+      and options.rounds == some(plan.rounds)
+      and plan.final == (options.final else options.difficulty)
+  }
+}
+
+claim before compose_game(plan, _) {
+  plan.rounds <= 12 and plan.first.keys <= 5 and plan.first.seconds <= 60
+}
+
+// Its pictures, summary and answer sheets are made from those rounds, unchanged.
+spec fn is_the_game(puzzles: [Puzzle]) -> Bool {
+  any compose_game(_, _) returned composed { identical(puzzles, composed[..]) }
+}
+
+claim before draw_game(puzzles, key_count) {
+  is_the_game(puzzles)
+    and any cli.read<Options>(_, _, _, _, _) returned options { key_count == options.keys }
+}
+
+claim before report.game_summary(puzzles) { is_the_game(puzzles) }
+claim before report.game_answer_sheets(puzzles) { is_the_game(puzzles) }
+
 // Those pictures are all that it saves, and they go where the host asked.
 claim never uses files except [save_pictures, save_game]
 
@@ -114,6 +140,17 @@ claim before save_pictures(folder, _, _) {
     if options.out is some(out) { folder == out.path() }
   }
 }
+
+claim before save_game(folder, saved, _) {
+  (any draw_game(_, _) returned drawn { identical(saved, drawn[..]) })
+    and any cli.read<Options>(_, _, _, _, _) returned options {
+      if options.out is some(out) { folder == out.path() }
+    }
+}
+
+// A run saves a lone round or a game, and never both.
+claim before save_pictures(_, _, _) { not is_game() }
+claim before save_game(_, _, _) { is_game() }
 
 fn puzzle_file(folder: Path) -> Path { "{folder}/puzzle.svg" }
 fn xray_file(folder: Path) -> Path { "{folder}/xray.svg" }

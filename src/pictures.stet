@@ -82,6 +82,12 @@ pub proof fn seed_is_private(puzzle: Puzzle, seed: Int, pause_seconds: Int) {
   claim puzzle_svg(Puzzle { ..puzzle, seed }, pause_seconds) == puzzle_svg(puzzle, pause_seconds)
 }
 
+pub proof fn game_seed_is_private(puzzle: Puzzle, seed: Int, position: Position) {
+  spec reseeded = Puzzle { ..puzzle, seed }
+  claim game_puzzle_svg(reseeded, position) == game_puzzle_svg(puzzle, position)
+  claim game_xray_svg(reseeded, position) == game_xray_svg(puzzle, position)
+}
+
 pub fn xray_svg(puzzle: Puzzle) -> Text {
   draw_xray(puzzle.round, "{label(puzzle.score)} · seed {puzzle.seed}", none)
 }
