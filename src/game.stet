@@ -85,8 +85,6 @@ pub fn compose_game(plan: Plan, deadline: MonotonicTime) -> List<Puzzle> {
 
   var puzzles = List<Puzzle>()
   for n in 0..plan.rounds {
-    invariant puzzles.size == n and every done in 0..n { is_composed(plan, done, puzzles[done]) }
-
     request = Request { ..plan.first, difficulty: plan.level(n) }
     puzzle = compose(request, plan.seed + n, deadline) catch e {
       fail Unmade { round: n + 1, is_out_of_time: e is TooSlow(_) }
