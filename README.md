@@ -10,6 +10,8 @@ pictures, which play in a web browser. Reload one to play it again.
 The seed is in the X-ray and the printed summary, and not in the puzzle. Keep it from guests, since
 with the program it gives the answer.
 
+With `--rounds` it makes [a whole game](#a-whole-game), which goes at your pace.
+
 ## Running it
 
     stet build -o hidden-key
@@ -28,8 +30,10 @@ It prints the round's seed and score, but not the answer:
 | `-k`, `--keys` | 1 | from 1 to the number of cups |
 | `-l`, `--length` | 15 | seconds of shuffling, up to 600 |
 | `-d`, `--difficulty` | 5 | from 1, slow and wide, to 10, fast and close |
-| `-p`, `--pause` | 10 | seconds for guesses, up to 600 |
-| `-o`, `--out` | this folder | where the two pictures go, replacing any that are there |
+| `--rounds` | | make a game of this many rounds, from 1 to 12 |
+| `--final` | `--difficulty` | the difficulty of a game's last round |
+| `-p`, `--pause` | 10 | seconds for guesses in a lone round, up to 600 |
+| `-o`, `--out` | this folder | where the pictures go, replacing any that are there |
 | `-s`, `--seed` | random | the same seed and options make the same round, in the same version |
 | `--answer` | | also print every move and the answer |
 
@@ -45,11 +49,43 @@ command exits with 1 if it finds no fair round, which can happen for a length be
 or up to about 10 for an easy round with dozens of keys. A slow machine may also run out of time on a
 very large round. It exits with 2 for a wrong option, and with 3 if it can't write.
 
+## A whole game
+
+    ./hidden-key --rounds 3 --difficulty 2 --final 7 --seed 42 --out party
+
+It prints each round's score, and with `--answer` each round's answer sheet too:
+
+    Game of 3 rounds: 5 cups, 1 key, 15 seconds each, seed 42
+    Round 1: difficulty 2.2, 11 moves
+    Round 2: difficulty 4.8, 20 moves
+    Round 3: difficulty 7.0, 31 moves
+
+A game has at most 5 keys and 60 seconds a round, and takes no `--pause`. Its levels rise evenly from
+`--difficulty` to `--final`, rounded to whole levels with halves going up. `--final` can't be lower,
+and needs at least two rounds. Round R is the round that the same options make alone, at its level,
+with the seed plus R − 1. None of a game's pictures has the seed.
+
+Print **card.svg** for each guest, on A4. Then open **round-1.svg** in a browser, and click:
+
+1. **Start**, when the room is looking. The keys stay in view for a few more seconds.
+2. **Reveal**, when the last guess is in.
+3. **X-ray** for the replay, which is round-1-xray.svg, or **Next round**. The replay ends with
+   Next round too.
+
+Other clicks do nothing, and reloading a puzzle returns to Start. You can move the folder, so long as
+the files stay together and keep their names.
+
+A new game replaces the one in its folder, and removes its extra rounds. Other files stay. A game is
+made or refused within 10 seconds, and the largest usually takes about one. The exit codes are a lone
+round's, and a refusal names the first round that couldn't be made. A refusal, a full disk or a
+read-only picture leaves the old game whole. A kill, a power cut or a disk error may leave pictures
+missing, but never pictures of two games.
+
 ## How sure it is
 
 The proofs are about the round: where each cup and key is, 40 times a second, during the shuffle.
-Apart from the one about the seed, they stop where that's turned into SVG or printed words. They
-don't say that a round is found.
+Apart from those about the seed, they stop where that's turned into SVG or printed words. They
+don't say that a round is found. What they say of a round holds for each round of a game.
 
 **Proved:**
 - The round has the cups, keys and length that you asked for.
@@ -60,8 +96,9 @@ don't say that a round is found.
   the answer follows from either. What each kind of move means is only tested.
 - No cup is in two moves at once, and a cup that isn't in one stands still.
 - No other move happens during a handoff, and each ends within the first 60% of the shuffle.
-- A run composes one round, from the options that you gave. Both pictures, the summary and the
-  answer sheet are made from it unchanged, and the answer sheet only with `--answer`.
+- Without `--rounds`, a run composes one round, from the options that you gave. Both pictures, the
+  summary and the answer sheet are made from it unchanged. No answer sheet is made without
+  `--answer`.
 - Those two pictures are all that's saved, and they go to `--out` if it's given. Both are written in
   full, as drafts, before anything of the old round is touched. Then the old X-ray is removed before
   the puzzle is replaced, and the new one is put in place only after that. The files' names are only
@@ -69,6 +106,21 @@ don't say that a round is found.
 - The puzzle never shows its seed: for a given round and score, puzzle.svg is the same whatever the
   seed was.
 - The scale that's worked out for the stage fits it on the table. Centering it is only tested.
+
+**Proved of a game:**
+- It has the number of rounds that you asked for, and none is composed for more than 12 rounds, 5
+  keys or 60 seconds. Each round is composed by the same function as a lone one, with your options,
+  its own level and its own seed.
+- The levels rise as described above. The first and last are the ones you gave, and none is lower
+  than the one before. Two rounds of the same level may still score up to 0.5 apart.
+- Its pictures, summary and answer sheets are made from those rounds unchanged. Which file or line
+  each round goes in is only tested.
+- For a given round and score, the puzzle and the X-ray are the same whatever the seed was. That the
+  card is too is only tested.
+- Its pictures are all that's saved, and they go to `--out` if it's given. All are written in full,
+  as drafts, before anything of the old game is touched. Then every name that a game can have is
+  removed, and the folder is synced, before any new picture is put in place. Nothing else is removed
+  but drafts. Which names those are is only tested.
 
 **Checked on every run,** with a proof that no round can skip the checks:
 - The keys start under different cups, and each handoff takes a key to an empty cup.
@@ -93,12 +145,17 @@ don't say that a round is found.
 - test/screen.py takes screenshots in Chromium. The cups, keys and numbers have to be visible and on
   the table, and each key has to be the color that it's called. The puzzle's cups have to look alike
   and cover the keys, the X-ray's have to show them, and the captions have to fit.
-- test/run.sh times the largest round, and a test with a slow clock checks that a search gives up
-  within 10 seconds.
+- test/party.py hosts whole games in Chromium, from a folder that has been moved. Each puzzle has to
+  wait for Start and for Reveal, ignore stray clicks and double clicks, and otherwise play as its
+  lone round does. The buttons have to be large and clear, and cover nothing.
+- test/card.py prints the card in Chromium, and checks that it's one page of A4 with all its boxes.
+- test/run.sh times the largest round and the largest game, and tests with a slow clock check that a
+  search gives up within 10 seconds.
 - Other tests check that an ordinary request can be met, that cups move only with their neighbors,
   and that a failing disk, a power cut or a second run never leaves a puzzle beside another round's
-  X-ray. A full disk or a read-only picture has to leave the folder as it was.
+  X-ray, or pictures of two games. A full disk or a read-only picture has to leave the folder as it
+  was.
 
-`stet prove --thorough` and `stet test --thorough --scripts` run all of this. The two scripts that
+`stet prove --thorough` and `stet test --thorough --scripts` run all of this. The four scripts that
 need Chromium are skipped, and say so, if it isn't on the PATH or named by `CHROME`. No other browser
 is tested.
