@@ -1,7 +1,12 @@
 # Notes
 
 ## Open questions about the spec
-None.
+- **What should `--peek` do when a key wouldn't change places after the peek?** Its ticket asks for
+  the moves that the seed makes without it, but a peek shows every key, so rule 10 then needs each to
+  move in the second half. On just the seeds where one doesn't, rule 10 wins: the search goes on to
+  another round, and says so. That's under 1 seed in 100 with the default options, about 1 in 5 for 9
+  cups and 3 keys at difficulty 2, and most seeds for 12 cups, 5 keys and 10 seconds at difficulty 1.
+  Refusing them would refuse most long, easy games, and an earlier peek could come before any move.
 
 ## Rules that must always hold
 1. Each key is under exactly one cup, or I can see it passing between two. Two keys never share a cup.
@@ -13,7 +18,7 @@ None.
 7. The cups and keys stay on the table, and no caption is cut off.
 8. If a full disk or a read-only picture stops a new round being saved, I still have the old one.
 9. A request that's too large is refused at once, and my old round stays as it was.
-10. After I last see a key, its cup changes places at least once.
+10. After I last see a key, even in a peek, its cup changes places at least once.
 11. The puzzle never shows its seed, and nor does any picture of a game.
 12. No puzzle in a game starts, or shows its answer, until I click for it.
 13. Every round of a game is as fair as a lone round, since it's the very round that its options,
@@ -21,6 +26,8 @@ None.
 14. My folder never mixes two games.
 15. A refusal, a full disk or a read-only picture leaves my old game whole.
 16. A game and a lone round leave each other's files alone.
+17. A peek shows every key, at the cup that really has it.
+18. Without `--peek`, no picture or answer sheet has any trace of one.
 
 ## Other rules
 - The length is in seconds of shuffling. A harder round fits more moves into the same time.
@@ -42,6 +49,12 @@ None.
   have a level such as -0.4 or 11.1.
 - Two cups can't make a three-way turn, so they only swap, feint and hand off.
 - The keys are shown for 2.5 seconds at the start, and half a second more for each key.
+- A peek comes at the first break between moves that's at or after half of the length. It isn't a
+  move, and adds to neither the length nor the answer sheet's times. Unless rule 10 forbids it, the
+  round is the one that its options and seed make without `--peek`.
+- In a peek the cups take half a second to rise, stay up for as long as at the start, take half a
+  second to come down, and rest for 0.6 seconds. The headline is "Take a peek!" until they're down,
+  and for the rest it's the one that the picture opens with.
 - Keys are lettered from A. Their colors repeat after seven.
 - The last headline lists the answer for up to five keys. With more, the lifted cups show it.
 - A headline that's too long for the picture is set in smaller letters.
