@@ -28,14 +28,26 @@ const raised = Point { x: 0, y: -lift_height }
 const lowered = Point { x: 0, y: 0 }
 
 // When each part of the picture begins.
-data Schedule { lower: Time, covered: Time, shuffle: Time, rest: Time, reveal: Time }
+data Schedule {
+  lower: Time,
+  covered: Time,
+  shuffle: Time,
+  beats: List<Time>,
+  rest: Time,
+  reveal: Time,
+}
 
 fn Schedule.new(round: Round, pause_ms: Int, cue: Cue = :opening) -> Schedule {
   lower = Time { cue, ms: 2500 + 500 * round.start().size }  // Each key takes a moment to memorize.
   covered = lower.plus(lift_ticks * tick_ms)
   shuffle = covered.plus(settle_ms)
-  rest = shuffle.plus(round.ticks() * tick_ms)
-  Schedule { lower, covered, shuffle, rest, reveal: rest.plus(pause_ms) }
+  var beats = List<Time>(), now = shuffle
+  for beat in round.beats {
+    beats.push(now)
+    now = now.plus(beat.ticks * tick_ms)
+  }
+
+  Schedule { lower, covered, shuffle, beats, rest: now, reveal: now.plus(pause_ms) }
 }
 
 // Nothing happens until the host clicks "Start", and the pause lasts until she clicks "Reveal".
@@ -126,10 +138,11 @@ fn cups(stage: Stage, beats: [Beat], schedule: Schedule) -> Text {
   var drawing = follow(slide_track(raised, lowered, lift_ticks), schedule.lower, :stay)
     + follow(slide_track(lowered, raised, lift_ticks), schedule.reveal, :stay)
   for place, spot in stage.spots {
-    var cup = "{art.cup}", now = schedule.shuffle
-    for beat in beats {
-      if beat.involves(place) { cup.add(follow(beat.tracks[place], now, :go_back)) }
-      now = now.plus(beat.ticks * tick_ms)
+    var cup = "{art.cup}"
+    for n, beat in beats {
+      if beat.involves(place) {
+        cup.add(follow(beat.tracks[place], schedule.beats[n], :go_back))
+      }
     }
 
     drawing.add(placed(spot, cup))
@@ -142,15 +155,13 @@ fn cups(stage: Stage, beats: [Beat], schedule: Schedule) -> Text {
 fn glimpses_of_keys(round: Round, schedule: Schedule) -> Text {
   spots = round.stage.spots
   var drawing = shown_until(schedule.covered, keys_at(round.stage, round.start()))
-  var now = schedule.shuffle
   for n, beat in round.beats {
     if beat.handoff() is some((from, _)) {
+      now = schedule.beats[n]
       key = round.hidings[n].find(from) else panic("a handoff has a key")
       slide = follow(round.key_track(n, key), now, :stay)
       drawing.add(shown_for(now, beat.ticks * tick_ms, placed(spots[from], art.key(key) + slide)))
     }
-
-    now = now.plus(beat.ticks * tick_ms)
   }
 
   drawing + shown_from(schedule.reveal, keys_at(round.stage, round.answer()))
@@ -159,15 +170,14 @@ fn glimpses_of_keys(round: Round, schedule: Schedule) -> Text {
 fn keys_throughout(round: Round, schedule: Schedule) -> Text {
   var trails = "", drawing = ""
   for key, start in round.start() {
-    var moving_key = art.key(key), now = schedule.shuffle
+    var moving_key = art.key(key)
     for n, beat in round.beats {
       if beat.involves(round.hidings[n][key]) {
+        now = schedule.beats[n]
         track = round.key_track(n, key)
         moving_key.add(follow(track, now, :stay))
         trails.add(shown_for(now, beat.ticks * tick_ms, art.trail(key, track)))
       }
-
-      now = now.plus(beat.ticks * tick_ms)
     }
 
     drawing.add(placed(round.stage.spots[start], moving_key))
@@ -178,7 +188,7 @@ fn keys_throughout(round: Round, schedule: Schedule) -> Text {
 
 // Names the moves that involve a key, as they happen.
 fn commentary(round: Round, schedule: Schedule) -> Text {
-  var captions = "", now = schedule.shuffle
+  var captions = ""
   for n, beat in round.beats {
     moves = beat.moves.filter(move => round.hidings[n].any(place => move.involves(place)))
     words = match moves.size {
@@ -187,8 +197,7 @@ fn commentary(round: Round, schedule: Schedule) -> Text {
       else => "{moves.size} moves with keys"
     }
 
-    captions.add(shown_for(now, beat.ticks * tick_ms, art.headline(words)))
-    now = now.plus(beat.ticks * tick_ms)
+    captions.add(shown_for(schedule.beats[n], beat.ticks * tick_ms, art.headline(words)))
   }
 
   captions
