@@ -11,15 +11,29 @@ import ./stage { Stage, leeway }
 const tolerance = 0.25
 const attempts = 200
 
+// Far fewer drafts move every key after a peek: about 1 in 30, for the hardest ordinary request.
+const attempts_for_substitute = 1000
+
 // A run has 10 seconds, which also have to cover its last draft and saving the pictures.
 const patience = 8s
 
 pub type Difficulty = Int where 1 <= it <= 10, "has to be from 1 to 10"
 
-pub data Request { cups: Int, keys: Int, seconds: Int, difficulty: Difficulty }
-  where cups >= 2 and 1 <= keys <= cups and seconds >= 1
+pub data Request {
+  cups: Int,
+  keys: Int,
+  seconds: Int,
+  difficulty: Difficulty,
+  has_peek: Bool = false,
+} where cups >= 2 and 1 <= keys <= cups and seconds >= 1
 
-pub data Puzzle { round: Round, score: Score, seed: Int }
+pub data Puzzle {
+  round: Round,
+  score: Score,
+  seed: Int,
+  peek: Int? = none,            // how many beats come before it
+  is_substitute: Bool = false,  // for the seed's usual round, which the peek would give away
+}
 
 // No draft both scored the difficulty and moved every key, as happens when few beats fit.
 pub type TooShort {}
@@ -58,8 +72,9 @@ pub fn compose(request: Request, seed: Int, shared_deadline: MonotonicTime? = no
   stage = Stage(request.cups)
   target = F64(request.difficulty)
   deadline = shared_deadline else deadline_from_now()
-  var rng = random.new(seed), intensity = target
-  for _ in 0..attempts {
+  var rng = random.new(seed), intensity = target, is_substitute = false
+  for attempt in 0..attempts_for_substitute {
+    if attempt >= attempts and not is_substitute { break }
     if Clock.monotonic() > deadline { fail TooSlow {} }
 
     ticks = request.seconds * ticks_per_second
@@ -68,7 +83,12 @@ pub fn compose(request: Request, seed: Int, shared_deadline: MonotonicTime? = no
 
     score = measure(round) else continue
     if (score.level() - target).abs() <= tolerance and has_no_giveaway(round) {
-      return Puzzle { round, score, seed }
+      peek: Int? = if request.has_peek { round.halfway() } else { none }
+      if has_no_giveaway(round, shown_at: peek else 0) {
+        return Puzzle { round, score, seed, peek, is_substitute }
+      }
+
+      is_substitute = true
     }
 
     // Some of the miss is luck, so correct only half of it, and stay near the target.
@@ -138,8 +158,9 @@ fn is_inside(track: [Point], corner: Point) -> Bool {
   track.all(at => -leeway <= at.x <= corner.x + leeway and -leeway <= at.y <= corner.y + leeway)
 }
 
-// Whether every key's cup changes places after the key was last seen.
-fn has_no_giveaway(round: Round) -> Bool {
+// Whether every key's cup changes places after the key was last seen. All of them are seen after
+// `shown_at` beats.
+fn has_no_giveaway(round: Round, shown_at: Int = 0) -> Bool {
   claim if result {
     every key in 0..round.hidings[0].size {
       moves_after_it_is_seen(round, key) and leaves_where_it_was_seen(round, key)
@@ -147,20 +168,21 @@ fn has_no_giveaway(round: Round) -> Bool {
   }
 
   for key in 0..round.start().size {
-    if not is_last_move_hidden(round, key) { return false }
+    if not is_last_move_hidden(round, key, shown_at) { return false }
   }
 
   true
 }
 
-// Returns false if the key never changes places, or last did so in a handoff.
-fn is_last_move_hidden(round: Round, key: Int) -> Bool {
-  require 0 <= key < round.hidings[0].size
+// Returns false if the key never changes places after `shown_at` beats, or last did so in a
+// handoff.
+fn is_last_move_hidden(round: Round, key: Int, shown_at: Int) -> Bool {
+  require 0 <= key < round.hidings[0].size, shown_at >= 0
   claim if result {
     moves_after_it_is_seen(round, key) and leaves_where_it_was_seen(round, key)
   }
 
-  for n in reverse 0..round.beats.size {
+  for n in reverse shown_at..round.beats.size {
     beat = round.beats[n]
     place = round.hidings[n][key]
     if beat.handoff() is not none and beat.involves(place) { return false }

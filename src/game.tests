@@ -21,10 +21,11 @@ expect can_count_on(Int.min_value(), 12)
 
 test "each round is the one that its level and seed make alone" {
   seed = each(Int.min_value(), -1, 42, Int.max_value() - 2)
-  puzzles = compose_game(Plan { first: usual, rounds: 3, final: 6, seed }, deadline_from_now())
+  first = Request { ..usual, has_peek: each(false, true) }
+  puzzles = compose_game(Plan { first, rounds: 3, final: 6, seed }, deadline_from_now())
   expect puzzles.size == 3
   for n, difficulty in [1, 4, 6] {
-    expect puzzles[n] == compose(Request { ..usual, difficulty }, seed + n)
+    expect puzzles[n] == compose(Request { ..first, difficulty }, seed + n)
   }
 }
 

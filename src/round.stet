@@ -65,6 +65,18 @@ pub fn Round.answer(self) -> [Place] { @hidings[@beats.size] }
 
 pub fn Round.ticks(self) -> Int { @beats.sum(beat => beat.ticks) }
 
+// How many beats it takes for at least half of the shuffle to pass.
+pub fn Round.halfway(self) -> Int {
+  ticks = @ticks()
+  var passed = 0
+  for n, beat in @beats {
+    if 2 * passed >= ticks { return n }
+    passed += beat.ticks
+  }
+
+  @beats.size
+}
+
 // Where a key is at each tick of beat n.
 pub fn Round.key_track(self, n: Int, key: Int) -> Track {
   require 0 <= n < @beats.size, 0 <= key < @hidings[0].size

@@ -21,3 +21,15 @@ test "a key's track is its cup's, unless it's handed off" {
   expect round.key_track(1, 0)[20] == Point { x: 390, y: 0 }
   expect round.key_track(1, 1) == List.filled(41, round.stage.spots[4])
 }
+
+test "halfway is when the move that's under way ends, or at once if none is" {
+  (beats, halfway) = each((1, 1), (2, 1), (3, 2), (4, 2), (5, 3))
+  expect round_of(2, [0], List.filled_by(beats, _ => :swap(0, 1))).halfway() == halfway
+}
+
+test "halfway goes by time, and not by the number of moves" {
+  (last_ticks, halfway) = each((79, 2), (80, 2), (81, 3))
+  var round = round_of(2, [0], [:swap(0, 1), :swap(0, 1)])
+  round.add(round_of(2, [0], [:swap(0, 1)], last_ticks).beats[0])
+  expect round.halfway() == halfway
+}
