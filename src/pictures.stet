@@ -1,5 +1,5 @@
 // Turns a round into two animated pictures. In both, the keys are shown, the cups come down and are
-// shuffled, and at the end they rise again.
+// shuffled, and at the end they rise again. In a peek they also rise halfway through.
 import ./art
 import ./beat { Beat }
 import ./composer { Puzzle }
@@ -33,44 +33,65 @@ data Schedule {
   covered: Time,
   shuffle: Time,
   beats: List<Time>,
+  peek: Peek?,
   rest: Time,
   reveal: Time,
 }
 
-fn Schedule.new(round: Round, pause_ms: Int, cue: Cue = :opening) -> Schedule {
-  lower = Time { cue, ms: 2500 + 500 * round.start().size }  // Each key takes a moment to memorize.
+// When each part of a peek begins. It follows `beats_before` beats.
+data Peek { beats_before: Int, rise: Time, lower: Time, covered: Time, shuffle: Time }
+
+fn Peek.new(beats_before: Int, rise: Time, showing_ms: Int) -> Peek {
+  lower = rise.plus(lift_ticks * tick_ms + showing_ms)
+  covered = lower.plus(lift_ticks * tick_ms)
+  Peek { beats_before, rise, lower, covered, shuffle: covered.plus(settle_ms) }
+}
+
+// `peek_after` is how many beats come before the peek, if there is one.
+fn Schedule.new(round: Round, peek_after: Int?, pause_ms: Int, cue: Cue = :opening) -> Schedule {
+  showing_ms = 2500 + 500 * round.start().size  // Each key takes a moment to memorize.
+  lower = Time { cue, ms: showing_ms }
   covered = lower.plus(lift_ticks * tick_ms)
   shuffle = covered.plus(settle_ms)
   var beats = List<Time>(), now = shuffle
-  for beat in round.beats {
+  var peek: Peek? = none
+  for n, beat in round.beats {
+    if peek_after == n {
+      stop = Peek(n, now, showing_ms)
+      peek = stop
+      now = stop.shuffle
+    }
+
     beats.push(now)
     now = now.plus(beat.ticks * tick_ms)
   }
 
-  Schedule { lower, covered, shuffle, beats, rest: now, reveal: now.plus(pause_ms) }
+  Schedule { lower, covered, shuffle, beats, peek, rest: now, reveal: now.plus(pause_ms) }
 }
 
 // Nothing happens until the host clicks "Start", and the pause lasts until she clicks "Reveal".
-fn Schedule.at_hosts_pace(round: Round) -> Schedule {
-  Schedule { ..Schedule(round, 0, cue: :start), reveal: Time { cue: :reveal, ms: 0 } }
+fn Schedule.at_hosts_pace(round: Round, peek_after: Int?) -> Schedule {
+  Schedule { ..Schedule(round, peek_after, 0, cue: :start), reveal: Time { cue: :reveal, ms: 0 } }
 }
 
 // The shuffle has the same timing as a lone puzzle's, but there's no pause for guesses.
-fn Schedule.for_replay(round: Round) -> Schedule { Schedule(round, settle_ms) }
+fn Schedule.for_replay(round: Round, peek_after: Int?) -> Schedule {
+  Schedule(round, peek_after, settle_ms)
+}
 
 // When the cups are up again.
 fn Schedule.lifted(self) -> Time { @reveal.plus(lift_ticks * tick_ms) }
 
 pub fn puzzle_svg(puzzle: Puzzle, pause_seconds: Int) -> Text {
   pause_ms = pause_seconds * 1000
-  schedule = Schedule(puzzle.round, pause_ms)
+  schedule = Schedule(puzzle.round, puzzle.peek, pause_ms)
   asking = shown_for(schedule.rest, pause_ms, art.headline(question(puzzle.round)))
     + art.countdown(schedule.rest, pause_ms)
   draw_puzzle(puzzle.round, puzzle.score, schedule, asking, none)
 }
 
 pub fn game_puzzle_svg(puzzle: Puzzle, position: Position) -> Text {
-  schedule = Schedule.at_hosts_pace(puzzle.round)
+  schedule = Schedule.at_hosts_pace(puzzle.round, puzzle.peek)
   asking = shown_between(schedule.rest, schedule.reveal, art.headline(question(puzzle.round)))
   strip = controls.for_puzzle(position, asked: schedule.rest, lifted: schedule.lifted())
   draw_puzzle(puzzle.round, puzzle.score, schedule, asking, strip)
@@ -82,7 +103,13 @@ fn draw_puzzle(round: Round, score: Score, schedule: Schedule, asking: Str, stri
     + glimpses_of_keys(round, schedule)
     + cups(round.stage, round.beats, schedule)
 
-  captions = shown_until(schedule.rest, art.headline("Follow {the_keys(round)}"))
+  opening = art.headline("Follow {the_keys(round)}")
+  following = match schedule.peek {
+    some(peek) => shown_until(peek.rise, opening) + peek_captions(peek, opening, schedule.rest)
+    none => shown_until(schedule.rest, opening)
+  }
+
+  captions = following
     + asking
     + shown_from(schedule.lifted(), art.headline(answer(round)))
     + art.footnote("Follow the Hidden Key · {label(score)}")
@@ -101,22 +128,25 @@ pub proof fn game_seed_is_private(puzzle: Puzzle, seed: Int, position: Position)
 }
 
 pub fn xray_svg(puzzle: Puzzle) -> Text {
-  draw_xray(puzzle.round, "{label(puzzle.score)} · seed {puzzle.seed}", none)
+  schedule = Schedule.for_replay(puzzle.round, puzzle.peek)
+  draw_xray(puzzle.round, schedule, "{label(puzzle.score)} · seed {puzzle.seed}", none)
 }
 
 // Guests see this between rounds, and one round's seed would give them all the rest.
 pub fn game_xray_svg(puzzle: Puzzle, position: Position) -> Text {
-  strip = controls.for_xray(position, lifted: Schedule.for_replay(puzzle.round).lifted())
-  draw_xray(puzzle.round, label(puzzle.score), strip)
+  schedule = Schedule.for_replay(puzzle.round, puzzle.peek)
+  strip = controls.for_xray(position, lifted: schedule.lifted())
+  draw_xray(puzzle.round, schedule, label(puzzle.score), strip)
 }
 
-fn draw_xray(round: Round, details: Str, strip: Str?) -> Text {
-  schedule = Schedule.for_replay(round)
+fn draw_xray(round: Round, schedule: Schedule, details: Str, strip: Str?) -> Text {
   on_table = art.mats(round.stage)
     + keys_throughout(round, schedule)
     + cups(round.stage, round.beats, schedule)
 
-  captions = shown_until(schedule.shuffle, art.headline("X-ray replay"))
+  opening = art.headline("X-ray replay")
+  captions = shown_until(schedule.shuffle, opening)
+    + (schedule.peek.map(peek => peek_captions(peek, opening, peek.shuffle)) else "")
     + commentary(round, schedule)
     + shown_from(schedule.rest, art.headline(answer(round)))
     + art.footnote("X-ray replay · {details}")
@@ -130,13 +160,25 @@ fn draw_xray(round: Round, details: Str, strip: Str?) -> Text {
   )
 }
 
+// Once the cups are down again, the picture's opening headline is back until `end`.
+fn peek_captions(peek: Peek, opening: Str, end: Time) -> Text {
+  shown_between(peek.rise, peek.covered, art.headline("Take a peek!"))
+    + shown_between(peek.covered, end, opening)
+}
+
 // This isn't told where the keys are, so a cup can't look any different for hiding one.
 //
 // Each drawing of a cup belongs to a place, and is back there the instant that a beat ends. That
 // can't be seen, as the cups are identical and a beat ends with one at every place.
 fn cups(stage: Stage, beats: [Beat], schedule: Schedule) -> Text {
-  var drawing = follow(slide_track(raised, lowered, lift_ticks), schedule.lower, :stay)
-    + follow(slide_track(lowered, raised, lift_ticks), schedule.reveal, :stay)
+  falling = slide_track(raised, lowered, lift_ticks)
+  rising = slide_track(lowered, raised, lift_ticks)
+  var drawing = follow(falling, schedule.lower, :stay)
+  if schedule.peek is some(peek) {
+    drawing.add(follow(rising, peek.rise, :stay) + follow(falling, peek.lower, :stay))
+  }
+
+  drawing.add(follow(rising, schedule.reveal, :stay))
   for place, spot in stage.spots {
     var cup = "{art.cup}"
     for n, beat in beats {
@@ -162,6 +204,11 @@ fn glimpses_of_keys(round: Round, schedule: Schedule) -> Text {
       slide = follow(round.key_track(n, key), now, :stay)
       drawing.add(shown_for(now, beat.ticks * tick_ms, placed(spots[from], art.key(key) + slide)))
     }
+  }
+
+  if schedule.peek is some(peek) {
+    hiding = round.hidings[peek.beats_before]
+    drawing.add(shown_between(peek.rise, peek.covered, keys_at(round.stage, hiding)))
   }
 
   drawing + shown_from(schedule.reveal, keys_at(round.stage, round.answer()))

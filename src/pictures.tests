@@ -2,8 +2,9 @@ import ./helpers { round_of }
 import ./moves { Move }
 import ./svg { after_opening }
 
-fn puzzle_of(start: [Int], moves: [Move]) -> Puzzle {
-  Puzzle { round: round_of(5, start, moves), score: Score { speed: 2.0, clearance: 0.46 }, seed: 7 }
+fn puzzle_of(start: [Int], moves: [Move], peek: Int? = none) -> Puzzle {
+  score = Score { speed: 2.0, clearance: 0.46 }
+  Puzzle { round: round_of(5, start, moves), score, seed: 7, peek }
 }
 
 // Leaves out the keys' drawings and the line that announces the answer.
@@ -14,8 +15,9 @@ fn without_keys(picture: Str) -> List<Text> {
 
 test "where the key is changes nothing else in the puzzle" {
   moves: List<Move> = [:swap(0, 1), :turn(1, 2, 4), :feint(3, 4)]
-  first = puzzle_svg(puzzle_of([0], moves), 10)
-  other = puzzle_svg(puzzle_of([each(1..5)], moves), 10)
+  peek: Int? = each(none, 2)
+  first = puzzle_svg(puzzle_of([0], moves, peek), 10)
+  other = puzzle_svg(puzzle_of([each(1..5)], moves, peek), 10)
   expect first != other
   expect without_keys(first) == without_keys(other)
 }
@@ -46,7 +48,7 @@ test "a key is drawn at the start, at the end and when it's handed off" {
 }
 
 test "the X-ray's cups move just as the puzzle's do" {
-  puzzle = puzzle_of([0, 4], [:swap(0, 1), :handoff(4, 2), :turn(1, 2, 4)])
+  puzzle = puzzle_of([0, 4], [:swap(0, 1), :handoff(4, 2), :turn(1, 2, 4)], each(none, 2))
   in_puzzle =
     puzzle_svg(puzzle, 10).lines().filter(line => line.contains("fill='remove'")).join("\n")
   in_xray = xray_svg(puzzle).lines().filter(line => line.contains("fill='remove'")).join("\n")
@@ -70,7 +72,7 @@ test "the headlines count what there's no room to name" {
 
 test "each key adds half a second to the time that they're shown for" {
   (start, shown_ms) = each(([0][..], 3000), ([0, 1][..], 3500), ([0, 1, 2, 3, 4][..], 5000))
-  expect Schedule(round_of(5, start, []), 1000).lower == after_opening(shown_ms)
+  expect Schedule(round_of(5, start, []), none, 1000).lower == after_opening(shown_ms)
 }
 
 test "the X-ray draws a key's trail while it moves" {
@@ -117,7 +119,7 @@ test "a game's question has no countdown, and its answer waits for the click" {
 }
 
 test "a game's replay is a lone round's" {
-  puzzle = puzzle_of([0, 4], [:swap(0, 1), :handoff(4, 2), :turn(1, 2, 4)])
+  puzzle = puzzle_of([0, 4], [:swap(0, 1), :handoff(4, 2), :turn(1, 2, 4)], each(none, 2))
   expect table_of(game_xray_svg(puzzle, second_of_five)) == table_of(xray_svg(puzzle))
 }
 
@@ -141,4 +143,49 @@ test "neither of a game's pictures has the seed" (seed: Int) {
   puzzle = Puzzle { ..usual, seed }
   expect game_puzzle_svg(puzzle, second_of_five) == game_puzzle_svg(usual, second_of_five)
   expect game_xray_svg(puzzle, second_of_five) == game_xray_svg(usual, second_of_five)
+}
+
+// The first two moves run from 4.6 to 6.6 seconds. The cups rise until 7.1, stay up until 10.6,
+// are down at 11.1, and rest until 11.7. The last move ends at 12.7.
+fn with_peek() -> Puzzle {
+  puzzle_of([0, 4], [:swap(0, 1), :handoff(4, 2), :turn(1, 2, 4)], peek: 2)
+}
+
+test "a peek lifts the cups for as long as at the start, in every picture" {
+  (picture, cue) = each(
+    (puzzle_svg(with_peek(), 7), Cue.opening),
+    (xray_svg(with_peek()), Cue.opening),
+    (game_puzzle_svg(with_peek(), second_of_five), Cue.start),
+    (game_xray_svg(with_peek(), second_of_five), Cue.opening),
+  )
+
+  rise = Time { cue, ms: 6600 }
+  expect picture.contains(follow(slide_track(lowered, raised, 20), rise, :stay))
+  expect picture.contains(follow(slide_track(raised, lowered, 20), rise.plus(4000), :stay))
+  expect picture.contains(shown_between(rise, rise.plus(4500), art.headline("Take a peek!")))
+  expect picture.contains(follow(with_peek().round.beats[2].tracks[1], rise.plus(5100), :go_back))
+}
+
+test "a peek shows each key where it now is" {
+  both = keys_at(with_peek().round.stage, [1, 2])
+  expect puzzle_svg(with_peek(), 7)
+    .contains(shown_between(after_opening(6600), after_opening(11_100), both))
+}
+
+test "after a peek the opening headline is back, and the pause is as long as ever" {
+  (covered, resumed, asked) = (after_opening(11_100), after_opening(11_700), after_opening(12_700))
+  picture = puzzle_svg(with_peek(), 7)
+  opening = art.headline("Follow the gold key A and the blue key B")
+  expect picture.contains(shown_until(after_opening(6600), opening))
+  expect picture.contains(shown_between(covered, asked, opening))
+  expect picture.contains(shown_for(asked, 7000, art.headline("Which cup hides each key?")))
+
+  xray = xray_svg(with_peek())
+  expect xray.contains(shown_between(covered, resumed, art.headline("X-ray replay")))
+  expect xray.contains(shown_for(resumed, 1000, art.headline("turn 2 to 3 to 5")))
+}
+
+test "a picture has no peek unless its puzzle does" {
+  puzzle = Puzzle { ..with_peek(), peek: none }
+  expect not puzzle_svg(puzzle, 7).contains("peek") and not xray_svg(puzzle).contains("peek")
 }

@@ -39,7 +39,7 @@ pub fn shown_for(start: Time, length: Int, content: Str) -> Text {
   "<g visibility='hidden'>{show}{content}</g>\n"
 }
 
-// For an `end` that has another cue, and so no known length. It mustn't come before `start`.
+// `end` may have another cue, and so leave the length unknown. It mustn't come before `start`.
 pub fn shown_between(start: Time, end: Time, content: Str) -> Text {
   shown_from(start, "<set attributeName='visibility' to='hidden' begin='{end.offset()}'/>{content}")
 }
