@@ -30,6 +30,7 @@ data Options {
   rounds: Rounds?,             // make a game of this many rounds
   final: Difficulty?,          // the difficulty that a game rises to (--difficulty by default)
   pause: Seconds?,             // how long guests have to guess, if not in a game (10 by default)
+  peek: Bool,                  // lift the cups halfway through, to show the keys again
   out: cli.File?,              // where to write, in place of this folder
   seed: Int?,                  // repeats an earlier round or game
   answer: Bool,                // also print the moves and the answer
@@ -59,6 +60,7 @@ spec fn is_asked_for(request: Request, seed: Int, options: Options) -> Bool {
     and request.keys == options.keys
     and request.seconds == options.length
     and request.difficulty == options.difficulty
+    and request.has_peek == options.peek
     and (options.seed is none or options.seed == some(seed))
 }
 
@@ -96,9 +98,10 @@ claim before report.summary(told) {
   any compose(_, _) returned puzzle { identical(told, puzzle) }
 }
 
-claim before report.answer_sheet(told) {
-  (is_game() or any compose(_, _) returned puzzle { identical(told, puzzle.round) })
-    and any cli.read<Options>(_, _, _, _, _) returned options { options.answer }
+claim before report.answer_sheet(told, peek) {
+  (is_game() or any compose(_, _) returned puzzle {
+    identical(told, puzzle.round) and peek == puzzle.peek
+  }) and any cli.read<Options>(_, _, _, _, _) returned options { options.answer }
 }
 
 // With --rounds, a run composes one game, and it's the one that the host asked for.
@@ -245,6 +248,7 @@ fn main() -> u8 {
     keys: options.keys,
     seconds: options.length,
     difficulty: options.difficulty,
+    has_peek: options.peek,
   }
 
   seed = options.seed else Random.below(1_000_000)
@@ -267,7 +271,10 @@ fn make_round(request: Request, seed: Int, pause: Int, folder: Path, tells_answe
   }
 
   var text = report.summary(puzzle)
-  if tells_answer { text.add("\n{report.answer_sheet(puzzle.round)}") }
+  if tells_answer {
+    text.add("\n{report.answer_sheet(puzzle.round, puzzle.peek)}")
+  }
+
   print(text)
 }
 

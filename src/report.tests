@@ -13,7 +13,7 @@ test "the summary has the round's size, seed and score" {
 }
 
 test "the answer sheet numbers cups from 1, as the pictures do" {
-  expect answer_sheet(round_of(3, [0, 2], [:handoff(0, 1), :turn(0, 1, 2)], 60)) == """
+  expect answer_sheet(round_of(3, [0, 2], [:handoff(0, 1), :turn(0, 1, 2)], 60), none) == """
     The gold key A starts under cup 1.
     The blue key B starts under cup 3.
        0.0 s  hand off from 1 to 2
