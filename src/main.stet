@@ -270,6 +270,8 @@ fn make_round(request: Request, seed: Int, pause: Int, folder: Path, tells_answe
     return io.report(3, "hidden-key: {e}")
   }
 
+  if puzzle.is_substitute { Log.line("hidden-key: {substitution()}") }
+
   var text = report.summary(puzzle)
   if tells_answer {
     text.add("\n{report.answer_sheet(puzzle.round, puzzle.peek)}")
@@ -288,6 +290,10 @@ fn make_game(plan: Plan, folder: Path, tells_answer: Bool) -> u8 {
     return io.report(3, "hidden-key: {e}")
   }
 
+  for n, puzzle in puzzles {
+    if puzzle.is_substitute { Log.line("hidden-key: round {n + 1}: {substitution()}") }
+  }
+
   var text = report.game_summary(puzzles)
   if tells_answer { text.add(report.game_answer_sheets(puzzles)) }
   print(text)
@@ -296,6 +302,10 @@ fn make_game(plan: Plan, folder: Path, tells_answer: Bool) -> u8 {
 table refusal(is_out_of_time: Bool) -> LogLine {
   false => "found no fair round of that difficulty in so short a time, so try a greater --length"
   true  => "took too long to find a fair round, so try another --seed or a smaller round"
+}
+
+fn substitution() -> LogLine {
+  "the peek would give away this seed's usual round, so here's another"
 }
 
 fn print(text: Str) -> u8 {

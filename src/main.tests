@@ -642,3 +642,19 @@ test "the help has --peek, with no short form and no value" with scenarios {
     expect run_command(each("--peek 3", "--peek=3", "--peek=true")).exit_code == 2
   })
 }
+
+test "the host is told when a peek needs another round" with scenarios {
+  notice = "the peek would give away this seed's usual round, so here's another\n"
+  with_tool(() => {
+    usual = run_command("-d 2 -s 1 --answer")
+    lone = run_command("-d 2 -s 1 --answer --peek")
+    expect usual.exit_code == 0 and usual.stderr == ""
+    expect lone.exit_code == 0 and lone.stderr == "hidden-key: {notice}"
+
+    // A game's round is still the one that its options and seed make alone.
+    game = run_command("--rounds 3 -d 2 -s 0 --answer --peek")
+    expect game.exit_code == 0 and game.stderr == "hidden-key: round 2: {notice}"
+    sheet = lone.stdout.cut_text("\n\n").1 else panic("the sheet follows the summary")
+    expect game.stdout.contains("Round 2\n{sheet}")
+  })
+}
