@@ -8,7 +8,7 @@ import math
 import re
 from statistics import fmean
 
-from host import PAUSE_SECONDS, Request, make_round
+from host import PAUSE_SECONDS, Request, make_round, peek_ms, running_ms
 from player import load, numbers, tag
 
 FRAME_MS = 1000 / 60
@@ -111,14 +111,40 @@ def answer_by_reading(printed):
     return places
 
 
-def watch(cup_count, key_count, seconds, difficulty, seed):
+def check_peek(puzzle, xray, printed, request):
+    """Checks when the peek is and what it shows. That each key is at its own cup is left to `watch`."""
+    showing_ms = 2500 + 500 * request.keys
+    begun = showing_ms + 1100
+    breaks = [move.end for cup in puzzle.descendants() for move in cup.motions if not move.holds]
+    rise = min(end for end in breaks if end - begun >= request.seconds * 500)
+    up, down, covered = rise + 500, rise + 500 + showing_ms, rise + 1000 + showing_ms
+    [listed] = re.findall(r"([\d.]+) s  peek", printed)
+    assert abs(float(listed) - (rise - begun) / 1000) <= 0.05 + 1e-9, "the sheet has the wrong time"
+
+    for picture in (puzzle, xray):
+        start, resting = picture.frame(0), picture.frame(begun - 1)
+        for time in range(0, running_ms(request), 25):
+            frame = picture.frame(time)
+            assert ("Take a peek!" in frame.texts) == (rise <= time < covered), f"the headline is wrong at {time}"
+            if rise <= time < covered:
+                assert frame.keys.keys() == start.keys.keys(), f"a key is missing from the peek at {time}"
+            if up <= time <= down:
+                assert frame.cups == start.cups, f"a cup isn't up at {time}"
+            if covered <= time <= covered + 600:
+                assert frame.cups == resting.cups, f"a cup isn't resting at {time}"
+
+
+def watch(cup_count, key_count, seconds, difficulty, seed, peek=False):
     """Returns how many handoffs the round had."""
-    printed, answer = make_round(Request(cup_count, key_count, seconds, difficulty, seed))
+    request = Request(cup_count, key_count, seconds, difficulty, seed, peek)
+    printed, answer = make_round(request)
     puzzle, xray = load("puzzle.svg"), load("xray.svg")
     diameter = 2 * cup_radius(puzzle.element)
     assert 0.95 * CUP_SIZE < diameter <= CUP_SIZE
     assert answer_by_reading(printed) == answer
     check_score(puzzle, xray, printed, difficulty)
+    if peek:
+        check_peek(puzzle, xray, printed, request)
 
     last = puzzle.frame(0)
     cups = last.cups
@@ -134,7 +160,7 @@ def watch(cup_count, key_count, seconds, difficulty, seed):
     seen_at, has_moved = {}, {}
 
     covered_at, asked_at, passing_frames = None, None, 0
-    for count in range(1, round((seconds + key_count + PAUSE_SECONDS + 6) * 60)):
+    for count in range(1, round(running_ms(request) / FRAME_MS)):
         time = count * FRAME_MS
         frame = puzzle.frame(time)
         followed = [nearest(frame.cups, cup) for cup in cups]
@@ -178,7 +204,7 @@ def watch(cup_count, key_count, seconds, difficulty, seed):
         last = frame
 
     assert abs(covered_at - showing_ms - 500) < 2 * FRAME_MS, "the keys are shown for the wrong time"
-    assert abs(asked_at - covered_at - 600 - seconds * 1000) < 2 * FRAME_MS, "the wrong length"
+    assert abs(asked_at - covered_at - 600 - seconds * 1000 - peek_ms(request)) < 2 * FRAME_MS, "the wrong length"
     for end in (last, xray.frame(time)):
         assert end.keys == {key: end.texts[cup] for key, cup in answer.items()}
         assert all(cup.imag < key.imag - 50 for key in end.keys.values() for cup in end.cups if is_under(key, cup))
@@ -197,3 +223,10 @@ for cup_count, key_count in [(2, 1), (2, 2), (3, 1), (3, 3), (5, 4), (12, 3), (3
 for cup_count, seed in [(9, 24), (5, 17)]:  # These could once be won by looking away.
     handoffs += watch(cup_count, 1, 15, 1, seed)
 assert handoffs >= 10
+
+watch(3, 1, 10, 3, seed=28, peek=True)  # A handoff ends exactly at half.
+watch(4, 2, 12, 2, seed=5, peek=True)  # A handoff is under way at half.
+watch(6, 6, 8, 5, seed=2, peek=True)
+watch(12, 3, 6, 10, seed=12, peek=True)
+watch(5, 1, 15, 2, seed=1, peek=True)  # In the seed's usual round, the key stays where the peek shows it.
+watch(9, 5, 10, 1, seed=221, peek=True)  # So does one of these.

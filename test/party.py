@@ -9,7 +9,7 @@ import os
 import time
 
 from browser import SCREEN, chromium
-from host import PAUSE_SECONDS, Request, make_game, make_round
+from host import PAUSE_SECONDS, Request, make_game, make_round, peek_ms
 from player import load
 
 HOUR_MS = 3_600_000
@@ -101,7 +101,7 @@ def button_places(browser, folder):
 
 def play_puzzle(screen, request, label, way_on):
     lone = load("puzzle.svg")
-    asked = 3600 + 500 * request.keys + 1000 * request.seconds
+    asked = 3600 + 500 * request.keys + 1000 * request.seconds + peek_ms(request)
     revealed = asked + 1000 * PAUSE_SECONDS
     screen.expect_to_wait(lone.frame(0), [label, "Start"])
 
@@ -123,22 +123,22 @@ def play_puzzle(screen, request, label, way_on):
 
 def play_xray(screen, request, label, way_on):
     lone = load("xray.svg")
-    lifted = 4200 + 500 * request.keys + 1000 * request.seconds + LIFT_MS
+    lifted = 4200 + 500 * request.keys + 1000 * request.seconds + peek_ms(request) + LIFT_MS
     screen.expect_to_play(lone, 0, lifted - 2000, 0, [label])
     screen.click_all_but()
     screen.expect_to_play(lone, lifted - 2000, lifted, lifted - 2000, [label])
     screen.expect_to_wait(lone.frame(HOUR_MS), [label, way_on])
 
 
-def host(browser, cups, keys, seconds, levels, seed):
-    size = f"-c {cups} -k {keys} -l {seconds}"
+def host(browser, cups, keys, seconds, levels, seed, peek=False):
+    size = f"-c {cups} -k {keys} -l {seconds}" + " --peek" * peek
     make_game(f"--rounds {len(levels)} {size} -d {levels[0]} --final {levels[-1]} -s {seed} -o made")
     folder = f"moved #{seed}"
     os.rename("made", folder)
 
     screen = Screen(browser, button_places(browser, folder))
     for number, level in enumerate(levels, 1):
-        request = Request(cups, keys, seconds, level, seed + number - 1)
+        request = Request(cups, keys, seconds, level, seed + number - 1, peek)
         make_round(request)
         label = f"Round {number} of {len(levels)}"
         way_on = "Next round" if number < len(levels) else "That's the game!"
@@ -182,4 +182,5 @@ def host_in_real_time(browser):
 with chromium() as browser:
     host(browser, cups=5, keys=2, seconds=8, levels=[2, 5, 7], seed=42)
     host(browser, cups=50, keys=5, seconds=4, levels=[9, 10, 10], seed=7)
+    host(browser, cups=4, keys=1, seconds=10, levels=[1, 3], seed=1, peek=True)
     host_in_real_time(browser)

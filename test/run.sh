@@ -37,6 +37,13 @@ expect_exit 0 timeout 10 "$PROGRAM" --cups 50 --keys 50 --length 600 --difficult
 expect_exit 1 timeout 10 "$PROGRAM" --cups 50 --keys 50 --length 7 --difficulty 1 --seed 1
 expect_text err 'try a greater --length'
 
+# A peek adds no limit, and the longer search for a round that it doesn't give away ends in time.
+expect_exit 0 timeout 10 "$PROGRAM" --peek --cups 50 --keys 50 --length 600 --pause 600 --difficulty 10 --seed 1
+expect_text xray.svg 'Take a peek!'
+expect_exit 0 timeout 10 "$PROGRAM" --peek --rounds 12 --cups 50 --keys 5 --length 60 --difficulty 10 --seed 1 --out game
+expect_text game/round-12.svg 'Take a peek!'
+expect_exit 1 timeout 10 "$PROGRAM" --peek --cups 50 --keys 50 --length 12 --difficulty 1 --seed 1
+
 # The largest game is made within 10 seconds too, and a smaller one then takes its place.
 expect_exit 0 timeout 10 "$PROGRAM" --rounds 12 --cups 50 --keys 5 --length 60 --difficulty 10 --seed 1 --out game
 expect_text game/round-12-xray.svg 'Round 12 of 12'

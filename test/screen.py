@@ -10,7 +10,7 @@ import statistics
 from collections import Counter, namedtuple
 
 from browser import SCREEN, chromium
-from host import PAUSE_SECONDS, Request, make_round
+from host import Request, make_round, running_ms
 
 TICK_MS = 25
 CUPS, KEYS, LETTERS, NUMBERS = "use", ".key", ".key text", "svg > g[transform] text:not(.key text)"
@@ -108,14 +108,16 @@ def check_puzzle(browser, request, times, colors):
     check_captions(browser, times[::9])
     frames = browser.frames(times)
 
-    # The keys are seen at the start, in each handoff and at the end. They come out from under a cup
-    # and go back under one, and never pop in or out of sight.
+    # The keys are seen at the start, in each handoff or peek and at the end. They come out from under
+    # a cup and go back under one, and never pop in or out of sight.
     seen = []
     for first, last, in_the_open in glimpses(times, frames):
         seen.append(check_keys_show(browser, in_the_open, colors))
         for time in {first, last} - {times[0], times[-1]}:
             assert not any(key.colors for key in look(browser, time, KEYS)), f"a key isn't covered at {time}"
     assert seen[0] == seen[-1] == list(colors)
+    if request.peek:
+        assert list(colors) in seen[1:-1], "the peek doesn't show every key"
     check_writing_shows(browser, times[0], LETTERS, request.keys)
 
     asked_at = next(time for time, frame in zip(times, frames) if "Which cup" in " ".join(frame["texts"]))
@@ -126,7 +128,7 @@ def check_puzzle(browser, request, times, colors):
     for time in (asked_at - request.seconds * 700, asked_at - 300, asked_at):
         averages = check_cups_show(browser, time, request.cups)
         assert all(max(channel) - min(channel) < 8 for channel in zip(*averages)), f"the cups differ at {time}"
-    return asked_at, len(seen) - 2
+    return asked_at, len(seen) - 2 - request.peek
 
 
 def check_xray(browser, request, times, colors, end_of_shuffle):
@@ -152,7 +154,7 @@ def check(browser, request):
     assert len(colors) == request.keys
 
     # Things change at ticks, so these are the moments just after and just before each one.
-    ticks = range(0, (request.seconds + request.keys + PAUSE_SECONDS + 6) * 1000, TICK_MS)
+    ticks = range(0, running_ms(request), TICK_MS)
     times = [tick + offset for tick in ticks for offset in (0.5, TICK_MS - 0.5)]
     end_of_shuffle, handoffs = check_puzzle(browser, request, times, colors)
     assert handoffs == printed.count("hand off")
@@ -163,6 +165,7 @@ def check(browser, request):
 with chromium() as browser:
     requests = [Request(2, 1, 10, 1, seed=1), Request(5, 2, 8, 6, seed=2), Request(12, 8, 6, 10, seed=3)]
     assert sum(check(browser, request) for request in requests) >= 2
+    check(browser, Request(6, 6, 8, 5, seed=2, peek=True))
 
     # Five answers of two digits each make the longest headline.
     assert min(map(int, make_round(Request(50, 5, 6, 10, seed=1)).answer.values())) >= 10
