@@ -3,7 +3,7 @@ import random
 import ./choreography { draft, hands_off_early }
 import ./geometry { Point }
 import ./motion { ticks_per_second }
-import ./round { Round }
+import ./round { Round, is_halfway }
 import ./score { Score, measure }
 import ./stage { Stage, leeway }
 
@@ -59,11 +59,23 @@ pub fn compose(request: Request, seed: Int, shared_deadline: MonotonicTime? = no
   }
 
   claim if succeeds {
-    every key in 0..request.keys { moves_after_it_is_seen(result.round, key) }
+    every key in 0..request.keys {
+      moves_after_it_is_seen(result.round, key, result.peek else 0)
+    }
   }
 
   claim if succeeds {
-    every key in 0..request.keys { leaves_where_it_was_seen(result.round, key) }
+    every key in 0..request.keys {
+      leaves_where_it_was_seen(result.round, key, result.peek else 0)
+    }
+  }
+
+  claim if succeeds {
+    match result.peek {
+      some(count) =>
+        request.has_peek and is_halfway(result.round.beats, count, request.seconds * 40)
+      none => not request.has_peek and not result.is_substitute
+    }
   }
 
   claim if succeeds { hands_off_early(result.round.beats, request.seconds * 40) }
@@ -106,23 +118,25 @@ spec fn documented_level(score: Score) -> F64 {
 }
 
 // The key's cup is in a swap or a turn after the key was last seen.
-spec fn moves_after_it_is_seen(round: Round, key: Int) -> Bool {
+spec fn moves_after_it_is_seen(round: Round, key: Int, shown_at: Int) -> Bool {
   any n in 0..round.beats.size {
-    stays_hidden_from(round, n, key) and any move in round.beats[n].moves {
+    stays_hidden_from(round, n, key, shown_at) and any move in round.beats[n].moves {
       move is :swap(_, _) | :turn(_, _, _) and move.involves(round.hidings[n][key])
     }
   }
 }
 
 // Whatever the moves are called, a guest who looks away misses the key going somewhere else.
-spec fn leaves_where_it_was_seen(round: Round, key: Int) -> Bool {
+spec fn leaves_where_it_was_seen(round: Round, key: Int, shown_at: Int) -> Bool {
   any n in 0..round.beats.size {
-    stays_hidden_from(round, n, key) and round.hidings[n + 1][key] != round.hidings[n][key]
+    stays_hidden_from(round, n, key, shown_at)
+      and round.hidings[n + 1][key] != round.hidings[n][key]
   }
 }
 
-spec fn stays_hidden_from(round: Round, n: Int, key: Int) -> Bool {
-  every later in n..round.beats.size { not is_lifted(round, later, key) }
+// All the keys are last shown together after `shown_at` beats, which is at the start or in a peek.
+spec fn stays_hidden_from(round: Round, n: Int, key: Int, shown_at: Int) -> Bool {
+  n >= shown_at and every later in n..round.beats.size { not is_lifted(round, later, key) }
 }
 
 spec fn is_lifted(round: Round, n: Int, key: Int) -> Bool {
@@ -163,7 +177,8 @@ fn is_inside(track: [Point], corner: Point) -> Bool {
 fn has_no_giveaway(round: Round, shown_at: Int = 0) -> Bool {
   claim if result {
     every key in 0..round.hidings[0].size {
-      moves_after_it_is_seen(round, key) and leaves_where_it_was_seen(round, key)
+      moves_after_it_is_seen(round, key, shown_at)
+        and leaves_where_it_was_seen(round, key, shown_at)
     }
   }
 
@@ -179,7 +194,7 @@ fn has_no_giveaway(round: Round, shown_at: Int = 0) -> Bool {
 fn is_last_move_hidden(round: Round, key: Int, shown_at: Int) -> Bool {
   require 0 <= key < round.hidings[0].size, shown_at >= 0
   claim if result {
-    moves_after_it_is_seen(round, key) and leaves_where_it_was_seen(round, key)
+    moves_after_it_is_seen(round, key, shown_at) and leaves_where_it_was_seen(round, key, shown_at)
   }
 
   for n in reverse shown_at..round.beats.size {

@@ -60,6 +60,7 @@ spec fn is_composed(plan: Plan, n: Int, puzzle: Puzzle) -> Bool {
       and request.cups == plan.first.cups
       and request.keys == plan.first.keys
       and request.seconds == plan.first.seconds
+      and request.has_peek == plan.first.has_peek
       and rises_evenly(plan, n, request.difficulty)
       and seed == plan.seed + n
   }

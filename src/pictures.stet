@@ -47,8 +47,30 @@ fn Peek.new(beats_before: Int, rise: Time, showing_ms: Int) -> Peek {
   Peek { beats_before, rise, lower, covered, shuffle: covered.plus(settle_ms) }
 }
 
+// The beats that the peek follows are over before its cups rise, and the others wait for it to end.
+// So for all of it, the keys are at `round.hidings[peek.beats_before]`.
+spec fn stops_for(peek: Peek, beats: [Beat], begins: [Time]) -> Bool {
+  peek.rise.ms < peek.lower.ms < peek.covered.ms < peek.shuffle.ms and every n in 0..begins.size {
+    n < beats.size
+      and if n < peek.beats_before {
+        begins[n].ms + beats[n].ticks * tick_ms <= peek.rise.ms
+      } else {
+        begins[n].ms >= peek.shuffle.ms
+      }
+  }
+}
+
 // `peek_after` is how many beats come before the peek, if there is one.
 fn Schedule.new(round: Round, peek_after: Int?, pause_ms: Int, cue: Cue = :opening) -> Schedule {
+  claim result.beats.size == round.beats.size
+  claim if peek_after is some(count) and 0 <= count < round.beats.size {
+    result.peek is some(peek)
+      and peek.beats_before == count
+      and stops_for(peek, round.beats, result.beats)
+  } else {
+    result.peek is none
+  }
+
   showing_ms = 2500 + 500 * round.start().size  // Each key takes a moment to memorize.
   lower = Time { cue, ms: showing_ms }
   covered = lower.plus(lift_ticks * tick_ms)

@@ -65,8 +65,17 @@ pub fn Round.answer(self) -> [Place] { @hidings[@beats.size] }
 
 pub fn Round.ticks(self) -> Int { @beats.sum(beat => beat.ticks) }
 
+// Half of `ticks` has passed after `count` beats, and not after any fewer.
+pub spec fn is_halfway(beats: [Beat], count: Int, ticks: Int) -> Bool {
+  0 <= count <= beats.size
+    and 2 * beats[..count].sum(beat => beat.ticks) >= ticks
+    and every fewer in 0..count { 2 * beats[..fewer].sum(beat => beat.ticks) < ticks }
+}
+
 // How many beats it takes for at least half of the shuffle to pass.
 pub fn Round.halfway(self) -> Int {
+  claim is_halfway(@beats, result, @beats.sum(beat => beat.ticks))
+
   ticks = @ticks()
   var passed = 0
   for n, beat in @beats {
