@@ -10,7 +10,8 @@ pictures, which play in a web browser. Reload one to play it again.
 The seed is in the X-ray and the printed summary, and not in the puzzle. Keep it from guests, since
 with the program it gives the answer.
 
-With `--rounds` it makes [a whole game](#a-whole-game), which goes at your pace.
+With `--rounds` it makes [a whole game](#a-whole-game), which goes at your pace. With `--peek` guests
+get [a second chance](#a-peek-halfway-through).
 
 ## Running it
 
@@ -33,6 +34,7 @@ It prints the round's seed and score, but not the answer:
 | `--rounds` | | make a game of this many rounds, from 1 to 12 |
 | `--final` | `--difficulty` | the difficulty of a game's last round |
 | `-p`, `--pause` | 10 | seconds for guesses in a lone round, up to 600 |
+| `--peek` | | lift the cups halfway through, to show the keys again |
 | `-o`, `--out` | this folder | where the pictures go, replacing any that are there |
 | `-s`, `--seed` | random | the same seed and options make the same round, in the same version |
 | `--answer` | | also print every move and the answer |
@@ -81,6 +83,25 @@ round's, and a refusal names the first round that couldn't be made. A refusal, a
 read-only picture leaves the old game whole. A kill, a power cut or a disk error may leave pictures
 missing, but never pictures of two games.
 
+## A peek halfway through
+
+With `--peek` the shuffle stops once, when half of its length has passed and the moves under way have
+finished. The headline says "Take a peek!", and all the cups rise for as long as they're up at the
+start. Then they come down, rest, and go on. The X-ray has the same peek. So does every round of a
+game, with no click. The peek isn't a move, and its time isn't part of the length, so the answer
+sheet's times still count only shuffling:
+
+       6.7 s  swap 1 and 4
+       8.1 s  peek
+       8.1 s  swap 2 and 3
+
+The moves, the score and the answer are those that the same options and seed make without `--peek`,
+**unless the peek would give the answer away.** If some key wouldn't change places after it, you get
+another round in which they all do, and a line on standard error says so. That's rare with the
+default options, and common in a short, easy round with several keys. The same command always makes
+the same round. If there's no such round it exits with 1, so a round with a peek may need up to twice
+the length.
+
 ## How sure it is
 
 The proofs are about the round: where each cup and key is, 40 times a second, during the shuffle.
@@ -96,6 +117,9 @@ don't say that a round is found. What they say of a round holds for each round o
   the answer follows from either. What each kind of move means is only tested.
 - No cup is in two moves at once, and a cup that isn't in one stands still.
 - No other move happens during a handoff, and each ends within the first 60% of the shuffle.
+- A round has a peek only with `--peek`, and then always, at the first break between moves that's at
+  or after half of the length. In the pictures' timetable no move overlaps it. That the pictures
+  keep to the timetable, and draw each key at its cup in the peek, is only tested.
 - Without `--rounds`, a run composes one round, from the options that you gave. Both pictures, the
   summary and the answer sheet are made from it unchanged. No answer sheet is made without
   `--answer`.
@@ -130,8 +154,8 @@ don't say that a round is found. What they say of a round holds for each round o
 - A handoff lasts at least 0.8 seconds. Its key doesn't jump or touch a third cup, and at some
   moment it's clear of every cup. At all other times a key is under exactly one cup.
 - No cup or key strays outside the room that the scale allows for.
-- After a key was last seen, at the start or in a handoff, its cup changes places in at least one
-  swap or turn. A feint doesn't count. The key may still come back to where it was seen.
+- After a key was last seen, at the start, in a handoff or in a peek, its cup changes places in at
+  least one swap or turn. A feint doesn't count. The key may still come back to where it was seen.
 - The puzzle's score is the one that was measured on its round, and on the scale above it's within
   0.25 of your difficulty. Measuring the speed and the closeness is only tested.
 
@@ -140,7 +164,8 @@ don't say that a round is found. What they say of a round holds for each round o
   alone, and has to reach the printed answer. It checks that the cups are identical and never
   overlap, how long the keys are shown, that each changes places after it was last seen, and that
   the X-ray agrees with the puzzle. It also measures the score from the pictures, at every instant,
-  and follows the printed moves.
+  and follows the printed moves. In a peek, it has to see every key at the cup that it followed, at
+  the right time and for the right length.
 - test/playback.py checks that Chromium plays the pictures as that guest saw them.
 - test/screen.py takes screenshots in Chromium. The cups, keys and numbers have to be visible and on
   the table, and each key has to be the color that it's called. The puzzle's cups have to look alike
@@ -151,6 +176,7 @@ don't say that a round is found. What they say of a round holds for each round o
 - test/card.py prints the card in Chromium, and checks that it's one page of A4 with all its boxes.
 - test/run.sh times the largest round and the largest game, and tests with a slow clock check that a
   search gives up within 10 seconds.
+- A test compares rounds with and without a peek, which may differ only if a key would stand still.
 - Other tests check that an ordinary request can be met, that cups move only with their neighbors,
   and that a failing disk, a power cut or a second run never leaves a puzzle beside another round's
   X-ray, or pictures of two games. A full disk or a read-only picture has to leave the folder as it
