@@ -98,9 +98,9 @@ sheet's times still count only shuffling:
 The moves, the score and the answer are those that the same options and seed make without `--peek`,
 **unless the peek would give the answer away.** If some key wouldn't change places after it, you get
 another round in which they all do, and a line on standard error says so. That's rare with the
-default options, and common in a short, easy round with several keys. The same command always makes
-the same round. If there's no such round it exits with 1, so a round with a peek may need up to twice
-the length.
+default options, and common in a short, easy round with several keys. A seed still repeats its round,
+if you keep `--peek`. If no such round is found the command exits with 1, so a very short round may
+need about twice the length to have a peek.
 
 ## How sure it is
 
@@ -118,8 +118,8 @@ don't say that a round is found. What they say of a round holds for each round o
 - No cup is in two moves at once, and a cup that isn't in one stands still.
 - No other move happens during a handoff, and each ends within the first 60% of the shuffle.
 - A round has a peek only with `--peek`, and then always, at the first break between moves that's at
-  or after half of the length. In the pictures' timetable no move overlaps it. That the pictures
-  keep to the timetable, and draw each key at its cup in the peek, is only tested.
+  or after half of the length. In a timetable that's worked out for it, no move overlaps the peek.
+  That the pictures use that timetable, and draw each key at its cup in the peek, is only tested.
 - Without `--rounds`, a run composes one round, from the options that you gave. Both pictures, the
   summary and the answer sheet are made from it unchanged. No answer sheet is made without
   `--answer`.
