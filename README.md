@@ -104,60 +104,56 @@ need about twice the length to have a peek.
 
 ## How sure it is
 
-The proofs are about the round: where each cup and key is, 40 times a second, during the shuffle.
-Apart from those about the seed, they stop where that's turned into SVG or printed words. They
-don't say that a round is found. What they say of a round holds for each round of a game.
+Most of the proofs are about the plan of a round: where each cup and key is, 40 times a second, during
+the shuffle. **That the pictures and the printed words match that plan is only tested.** So are the
+files' names, the messages and the exit codes. Nothing proves that a round is found, or how soon.
 
-**Proved:**
-- The round has the cups, keys and length that you asked for.
-- No round is composed or saved for more than 50 cups, or for a length or a pause over 600 seconds.
-  The message and the exit code are only tested.
+**Proved of every round,** alone or in a game:
+- It has the cups, keys and length that you asked for.
+- None is made for more than 50 cups, or for a length or a pause over 600 seconds.
 - No move loses a key, adds one or leaves two under one cup.
-- A key travels with its cup, unless it's handed off. The cups end where the listed moves say, so
-  the answer follows from either. What each kind of move means is only tested.
+- A key travels with its cup, unless it's handed off. The cups end where the round's moves say. That
+  a swap, a turn and a feint each do what their names say is only tested.
 - No cup is in two moves at once, and a cup that isn't in one stands still.
 - No other move happens during a handoff, and each ends within the first 60% of the shuffle.
-- A round has a peek only with `--peek`, and then always, at the first break between moves that's at
-  or after half of the length. In a timetable that's worked out for it, no move overlaps the peek.
-  That the pictures use that timetable, and draw each key at its cup in the peek, is only tested.
-- Without `--rounds`, a run composes one round, from the options that you gave. Both pictures, the
-  summary and the answer sheet are made from it unchanged. No answer sheet is made without
-  `--answer`.
-- Those two pictures are all that's saved, and they go to `--out` if it's given. Both are written in
-  full, as drafts, before anything of the old round is touched. Then the old X-ray is removed before
-  the puzzle is replaced, and the new one is put in place only after that. The files' names are only
-  tested.
-- The puzzle never shows its seed: for a given round and score, puzzle.svg is the same whatever the
-  seed was.
-- The scale that's worked out for the stage fits it on the table. Centering it is only tested.
+- It has a peek if you give `--peek`, and otherwise none. The peek is at the first break between
+  moves that's at or after half of the length, and no move is timed to overlap it. That it shows each
+  key at its own cup is part of the drawing, and so only tested.
+
+**Proved of a lone round:**
+- A run makes just one, from your options. Both pictures, the summary and the answer sheet come from
+  that same round. No answer sheet is made without `--answer`.
+- The two pictures are all that's saved, and they go to `--out` if it's given. Both are written in
+  full, as drafts, before the old ones are touched. The old X-ray is removed before the puzzle is
+  replaced, and the new X-ray comes last.
+- The puzzle never shows its seed. But the answer is in the file, for anyone who opens it as text.
 
 **Proved of a game:**
-- It has the number of rounds that you asked for, and none is composed for more than 12 rounds, 5
-  keys or 60 seconds. Each round is composed by the same function as a lone one, with your options,
-  its own level and its own seed.
+- It has the number of rounds that you asked for. None is made for more than 12 rounds, 5 keys or 60
+  seconds a round.
+- Each round is made in the same way as a lone one, with your options, its own level and its own seed.
 - The levels rise as described above. The first and last are the ones you gave, and none is lower
   than the one before. Two rounds of the same level may still score up to 0.5 apart.
-- Its pictures, summary and answer sheets are made from those rounds unchanged. Which file or line
-  each round goes in is only tested.
-- For a given round and score, the puzzle and the X-ray are the same whatever the seed was. That the
-  card is too is only tested.
+- Its pictures, summary and answer sheets come from those same rounds. That none is left out or put
+  in another's place, such as an X-ray saved as a puzzle, is only tested.
+- A game's puzzles and X-rays are drawn without the seed. That the card is too is only tested.
 - Its pictures are all that's saved, and they go to `--out` if it's given. All are written in full,
-  as drafts, before anything of the old game is touched. Then every name that a game can have is
-  removed, and the folder is synced, before any new picture is put in place. Nothing else is removed
-  but drafts. Which names those are is only tested.
+  as drafts, before the old game is touched. Then all of the old game is removed, before any new
+  picture appears. Nothing is removed but drafts and files with a game's names, whoever made them.
 
 **Checked on every run,** with a proof that no round can skip the checks:
 - The keys start under different cups, and each handoff takes a key to an empty cup.
-- The circles around the cups never overlap, and no cup covers half its size in a fortieth of a
-  second. It's proved that cups which pass these checks don't overlap in between, and that the cup
-  nearest to where one just was is that same cup.
+- Cups never overlap, and none moves half its size in a fortieth of a second. It's proved that they
+  then can't overlap between those moments either, and that the cup nearest to where one just was is
+  that same cup. Each cup counts as a circle here, and that its drawing fits inside is only tested.
 - A handoff lasts at least 0.8 seconds. Its key doesn't jump or touch a third cup, and at some
-  moment it's clear of every cup. At all other times a key is under exactly one cup.
-- No cup or key strays outside the room that the scale allows for.
+  moment it's clear of every cup. For the rest of the shuffle a key is under exactly one cup.
+- The cups and keys stay within an area that's proved to fit the table once it's scaled. That it's
+  drawn at that scale, in the middle of the table, is only tested.
 - After a key was last seen, at the start, in a handoff or in a peek, its cup changes places in at
   least one swap or turn. A feint doesn't count. The key may still come back to where it was seen.
-- The puzzle's score is the one that was measured on its round, and on the scale above it's within
-  0.25 of your difficulty. Measuring the speed and the closeness is only tested.
+- A round's score is the one that was measured on it, and on the scale above it's within 0.25 of your
+  difficulty. Measuring the speed and the closeness is only tested.
 
 **Only tested:** the drawing, including that a cup looks the same whether or not it hides a key.
 - test/guest.py plays the saved pictures at 60 frames a second, follows the cups by their positions
