@@ -56,3 +56,35 @@ none loses data.
   looked at screenshots of two peeks and the largest card.
 - Not tried: other browsers, a power cut, or a read-only picture as an ordinary user. I ran as root,
   for whom a read-only picture is replaced.
+
+## 2027-01-09, second review, at 4d91471
+
+I looked where the review above didn't, and found no new bug. Its three are still there.
+
+### Known gaps, for the owner to decide
+- **Games with neighboring seeds share their rounds.** After `--rounds 5 --seed 1`, a host who asks
+  for `--rounds 5 --seed 2` gets the old rounds 2 to 5 again as rounds 1 to 4, with the same answers.
+  That follows from the ticket's "seed plus R − 1", but neither the command nor README.md warns her.
+- **In an easy round with many cups, the key often changes places just once after it's last seen,**
+  which is the least that rule 10 allows. That was so on half of 1,000 seeds for each of 9, 12 and 50
+  cups at `-d 1`, on 70% for `--peek -c 9 -d 1`, and on under 1% with the default options. With
+  `-c 12 -d 1 -s 604`, its cup is in one turn, and then stands still for the last 9.6 of 15 seconds.
+
+### What I tried
+- "Without `--peek`, everything is as today": 1,500 random rounds and games had the same pictures,
+  text and exit codes as a build from before that ticket. All 22 given cases pass.
+- The pictures themselves: test/guest.py's checks passed on 296 random rounds of 2 to 50 cups, about
+  half with a peek. Four more were refused, each of 2 or 3 seconds.
+- Games in real time in Chromium: long waits before Start and Reveal, taps on an emulated phone, and
+  middle and right clicks. The keyboard can't work Start, and a shuffle runs on in a hidden tab. A
+  game's largest puzzle and X-ray played at 60 frames a second, and loading the largest lone puzzle
+  cost guests only a tenth of a second of their first look at the keys.
+- File permissions, as root without the right to override them. A read-only picture or folder gave
+  exit 3 and left the folder as it was, and a replaced picture kept its permissions.
+- Hard, dangling and looping links in place of pictures and drafts, a game inside another's folder, a
+  deleted working folder, and closed standard streams.
+- The lengths at which rounds are refused, which fit README.md, and 120 long rounds and 144 games with
+  a peek, of which the slowest took 4.2 seconds.
+- Guessing without watching, for 2 to 5 cups and 10 to 20 seconds without a peek. No cup, nor the
+  place where the key was last seen, was right much more often than chance.
+- Not tried: other browsers, or a power cut.
