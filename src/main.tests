@@ -1,7 +1,7 @@
 // These tests run the real main on a simulated machine.
 import file_details
 import server/scenarios {
-  CommandResult, check_concurrent, read_file, set_disk_fault, run_command, write_file,
+  CommandResult, check_concurrent, main_host, read_file, set_disk_fault, run_command, write_file,
 }
 import system { FakeDisk }
 import ./helpers { Occupant, everything_in, mode_of, occupy }
@@ -656,5 +656,31 @@ test "the host is told when a peek needs another round" with scenarios {
     expect game.exit_code == 0 and game.stderr == "hidden-key: round 2: {notice}"
     sheet = lone.stdout.cut_text("\n\n").1 else panic("the sheet follows the summary")
     expect game.stdout.contains("Round 2\n{sheet}")
+  })
+}
+
+const drawing = """
+  <svg xmlns='http://www.w3.org/2000/svg'>
+  <title>My own drawing</title>
+  <text y='20'>Come and play Follow the Hidden Key!</text>
+  </svg>
+
+  """
+
+fn all_files() -> Map<Text, List<u8>> { main_host().edit_disk(disk => disk.files) }
+
+test "the host's drawing is neither replaced nor removed" with scenarios {
+  (arguments, path) = each(
+    ("--rounds 2 --seed 1", "card.svg"),
+    ("--rounds 2 --seed 1 --out party", "party/round-5.svg"),
+    ("--seed 1", "xray.svg"),
+  )
+
+  with_tool(() => {
+    write_file(path, drawing)
+    before = all_files()
+    result = run_command(arguments)
+    expect result.exit_code == 3 and result.stdout == "" and result.stderr.contains(path)
+    expect read_file(path) == drawing and all_files() == before
   })
 }
