@@ -684,3 +684,63 @@ test "the host's drawing is neither replaced nor removed" with scenarios {
     expect read_file(path) == drawing and all_files() == before
   })
 }
+
+table Contents | is_a_picture: Bool | text: Str {
+  picture      | true               | "<svg>\n<title>Follow the Hidden Key</title>\n</svg>\n"
+  edited       | true               | "<!-- mine -->\r\n<title>Follow the Hidden Key for Ann\r\n"
+  just_a_title | true               | "\n<title>Follow the Hidden Key"
+  other_title  | false              | "<svg>\n<title>Mine</title>\nFollow the Hidden Key\n"
+  empty        | false              | ""
+  first_line   | false              | "<title>Follow the Hidden Key</title>\n"
+  third_line   | false              | "<?xml?>\n<svg>\n<title>Follow the Hidden Key</title>\n"
+  indented     | false              | "<svg>\n <title>Follow the Hidden Key</title>\n"
+  lower_case   | false              | "<svg>\n<title>Follow the hidden key</title>\n"
+  cut_short    | false              | "<svg>\n<title>Follow the Hidden Ke"
+}
+
+const round_names: List<Text> = ["puzzle.svg", "xray.svg"]
+
+const game_names: List<Text> = ["card.svg"]
+  + List.filled_by(12, n => "round-{n + 1}.svg")
+  + List.filled_by(12, n => "round-{n + 1}-xray.svg")
+
+const file_names = round_names + game_names + ["round-13.svg", "round-01.svg", "guests.txt"]
+
+type NameIndex = Int where 0 <= it < 30
+
+// Whatever is in the folder, the host keeps her files, and only one that's in the way stops a run.
+fn expect_her_files_are_kept(is_game: Bool, files: [(NameIndex, Contents)]) {
+  var hers = Map.of(files, ((n, contents)) => (file_names[n], contents))
+  with_tool(() => {
+    for name, contents in hers { write_file("party/{name}", contents.text) }
+    write_file("party/.puzzle.svg.draft", "a refusal leaves even this")
+    write_file("party/.card.svg.draft", "and this")
+    before = all_files()
+    result = run_command("-c 3 -l 6 -s 1 --out party" + if is_game { " --rounds 2" } else { "" })
+
+    hers.retain((_, contents) => not contents.is_a_picture)
+    for name, contents in hers { expect read_file("party/{name}") == contents.text }
+
+    in_the_way = (if is_game { game_names } else { round_names }).filter(name => hers.has(name))
+    if in_the_way.is_empty() {
+      expect result.exit_code == 0
+    } else {
+      expect result.exit_code == 3 and result.stdout == "" and all_files() == before
+      expect in_the_way.any(name => result.stderr.contains("party/{name}"))
+    }
+  })
+}
+
+test "the host's files are kept, whatever their name" with scenarios {
+  expect_her_files_are_kept(each(false, true), [(each(0..30), :other_title)])
+}
+
+test "a file's second line says whose it is" with scenarios {
+  contents = each(Contents.all)
+  expect_her_files_are_kept(each(false, true), [(0, contents), (2, contents)])
+}
+
+test "the host's files are kept in any folder" (is_game: Bool, files: [(NameIndex, Contents)])
+    with scenarios {
+  expect_her_files_are_kept(is_game, files)
+}
