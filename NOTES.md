@@ -28,6 +28,7 @@
 16. A game and a lone round leave each other's files alone.
 17. A peek shows every key, at the cup that really has it.
 18. Without `--peek`, no picture or answer sheet has any trace of one.
+19. A file of mine is never replaced or removed, and a refusal leaves my folder as it was.
 
 ## Other rules
 - The length is in seconds of shuffling. A harder round fits more moves into the same time.
@@ -58,7 +59,8 @@
 - Keys are lettered from A. Their colors repeat after seven.
 - The last headline lists the answer for up to five keys. With more, the lifted cups show it.
 - A headline that's too long for the picture is set in smaller letters.
-- A read-only picture isn't replaced. To replace a round, the disk needs room for both at once.
+- A read-only picture isn't replaced, nor is a file that can't be read to see whose it is. To replace a
+  round, the disk needs room for both at once.
 - A picture keeps the permissions of the one that it replaces. A link of that name is replaced, or
   refused if it leads out of the folder. What it leads to is left alone.
 - A kill, a power cut or a disk error at the moment that the pictures are put in place may leave a

@@ -35,7 +35,7 @@ It prints the round's seed and score, but not the answer:
 | `--final` | `--difficulty` | the difficulty of a game's last round |
 | `-p`, `--pause` | 10 | seconds for guesses in a lone round, up to 600 |
 | `--peek` | | lift the cups halfway through, to show the keys again |
-| `-o`, `--out` | this folder | where the pictures go, replacing any that are there |
+| `-o`, `--out` | this folder | where the pictures go, [replacing its own](#your-own-files) |
 | `-s`, `--seed` | random | the same seed and options make the same round, in the same version |
 | `--answer` | | also print every move and the answer |
 
@@ -101,6 +101,17 @@ another round in which they all do, and a line on standard error says so. That's
 default options, and common in a short, easy round with several keys. A seed still repeats its round,
 if you keep `--peek`. If no such round is found the command exits with 1, so a very short round may
 need about twice the length to have a peek.
+
+## Your own files
+
+A round or a game replaces or removes an ordinary file only if it's the program's own, which means
+that its second line begins `<title>Follow the Hidden Key`, as all its pictures' do. If any other file
+is in the way, such as a card.svg that you drew, the command names it, exits with 3 and leaves the
+folder as it was. Files that the run wouldn't touch never stop it.
+
+**A picture that you've edited may still be replaced,** since it probably still has that line. To keep
+one, give it another name. The rule doesn't cover a link with a picture's name, or the program's
+hidden drafts, such as .card.svg.draft.
 
 ## How sure it is
 

@@ -40,14 +40,18 @@ fn file(folder: Path, name: Literal) -> Path { "{folder}/{name}" }
 // Where a picture is written, before it takes its name.
 fn draft(folder: Path, name: Literal) -> Path { "{folder}/.{name}.draft" }
 
+spec fn are_all_checked(folder: Path) -> Bool {
+  every name in all_names { check_not_protected(file(folder, name)) returned _ }
+}
+
 // If any picture can't be written, the folder keeps the game that it had. However this is
 // interrupted, it never leaves pictures of two games. It waits for another run until `deadline`.
 pub fn save_game(folder: Path, drawn: [Picture], deadline: MonotonicTime) {
   require every picture in drawn { all_names.has(picture.name) }
   claim never uses files except [
+    files.read,
     io.make_folders,
     io.lock,
-    io.stat_no_follow,
     io.open_to_write,
     io.stage,
     io.remove,
@@ -63,6 +67,10 @@ pub fn save_game(folder: Path, drawn: [Picture], deadline: MonotonicTime) {
         and at == draft(folder, picture.name)
     }
   }
+
+  // Every name is checked before anything is changed.
+  claim before io.remove(_, _) { are_all_checked(folder) }
+  claim before io.stage(_, _, _, _) { are_all_checked(folder) }
 
   // Nothing of the old game is lost until all of the new one has been written, and nothing else is.
   claim before io.remove(path, _) {
@@ -92,7 +100,11 @@ pub fn save_game(folder: Path, drawn: [Picture], deadline: MonotonicTime) {
   for name in all_names { check_can_be_removed(file(folder, name)) }
   remove_drafts(folder)  // A run that was killed may have left them.
   {
-    for picture in drawn {
+    for n, picture in drawn {
+      invariant every done in drawn[..n] {
+        io.stage(file(folder, done.name), _, _, true) returned _
+      }
+
       io.stage(file(folder, picture.name), picture.svg, at: draft(folder, picture.name))
     }
 

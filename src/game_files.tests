@@ -1,6 +1,6 @@
 import system { FakeDisk }
 import ./composer { deadline_from_now }
-import ./helpers { Occupant, everything_in, occupy, round_of }
+import ./helpers { Occupant, everything_in, mark_of, occupy, picture_of, round_of }
 import ./score { Score }
 
 with Fs, Disk, FileInfo, FileControl = FakeDisk.new()
@@ -28,16 +28,16 @@ fn names_for(rounds: Int) -> List<Text> {
   names.sorted()
 }
 
-// Saves a game whose every picture is just `mark`.
+// Saves a game whose every picture has just `mark`.
 fn save(mark: Str, rounds: Int) {
   names = all_names.filter(name => names_for(rounds).has("{name}"))
-  save_game(".", names.map(name => Picture { name, svg: mark }), deadline_from_now())
+  save_game(".", names.map(name => Picture { name, svg: picture_of(mark) }), deadline_from_now())
 }
 
-// What's in each file of the folder, apart from hidden drafts.
+// The mark in each file of the folder, apart from hidden drafts.
 fn marks() -> List<Text> {
   names = io.list_names(".").filter(name => not name.starts_with("."))
-  names.map(name => io.read_text("./{name}"))
+  names.map(name => mark_of(io.read_text("./{name}")))
 }
 
 test "a new game replaces the whole of the old one" {
@@ -76,7 +76,7 @@ test "a save changes just the game's files, or is refused and changes nothing" {
     expected.retain((name, _) => not names_for(12).has(name))
     for name in names_for(2) {
       is_private = occupant is :private and name == "{path}"
-      expected[name] = (if is_private { 0o600 } else { 0o644 }, picture)
+      expected[name] = (if is_private { 0o600 } else { 0o644 }, picture_of(picture))
     }
   }
 

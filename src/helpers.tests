@@ -27,12 +27,20 @@ pub fn round_of(
 
 pub fn mode_of(file: Path) -> Int? { (try file_details.metadata(file, follow: true)).mode & 0o777 }
 
+// Stands for one of the program's pictures, which a save may replace.
+pub fn picture_of(mark: Str) -> Text { "<svg>\n<title>Follow the Hidden Key</title>\n{mark}" }
+
+pub fn mark_of(picture: Str) -> Text {
+  picture.strip_prefix(picture_of("")) else panic("picture_of made it")
+}
+
 // What may already have a picture's name.
 pub table Occupant | can_be_replaced: Bool {
   nothing          | true
   plain            | true
   private          | true
   link             | true
+  drawing          | false
   read_only        | false
   folder           | false
 }
@@ -40,9 +48,10 @@ pub table Occupant | can_be_replaced: Bool {
 pub fn occupy(file: Path, occupant: Occupant) {
   elsewhere: Path = "{file}.other"
   io.save(elsewhere, "another picture")
-  if occupant is :plain | :private | :read_only { io.save(file, "an old picture") }
+  if occupant is :plain | :private | :read_only { io.save(file, picture_of("old")) }
   match occupant {
     :nothing | :plain => {}
+    :drawing => io.save(file, "the host's own")
     :private => file_details.chmod(file, 0o600)
     :read_only => file_details.chmod(file, 0o444)
     :link => file_details.make_symlink(elsewhere, at: file)

@@ -166,9 +166,9 @@ fn xray_draft(folder: Path) -> Path { "{folder}/.xray.svg.draft" }
 // interrupted, it never leaves a puzzle beside another round's X-ray.
 fn save_pictures(folder: Path, puzzle_svg: Str, xray_svg: Str) {
   claim never uses files except [
+    files.read,
     io.make_folders,
     io.lock,
-    io.stat_no_follow,
     io.open_to_write,
     io.stage,
     io.remove,
@@ -180,6 +180,16 @@ fn save_pictures(folder: Path, puzzle_svg: Str, xray_svg: Str) {
     (path == puzzle_file(folder) and contents == puzzle_svg.bytes and draft == puzzle_draft(folder))
       or (path == xray_file(folder) and contents == xray_svg.bytes and draft == xray_draft(folder))
   }
+
+  // A picture's name is checked before it's touched, and a refusal comes before any change.
+  claim before io.remove(path, _) {
+    path == puzzle_draft(folder)
+      or path == xray_draft(folder)
+      or check_not_protected(path) returned _
+  }
+
+  claim before io.rename(_, to, _) { check_not_protected(to) returned _ }
+  claim before check_not_protected(_) { not io.remove called and not io.stage called }
 
   // Nothing of the old round is lost until all of the new one has been written.
   claim before io.remove(path, is_durable) {

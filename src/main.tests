@@ -4,7 +4,7 @@ import server/scenarios {
   CommandResult, check_concurrent, main_host, read_file, set_disk_fault, run_command, write_file,
 }
 import system { FakeDisk }
-import ./helpers { Occupant, everything_in, mode_of, occupy }
+import ./helpers { Occupant, everything_in, mark_of, mode_of, occupy, picture_of }
 
 fn with_tool(scene: fn()) { scenarios.run(main, autostart: false, scene) }
 
@@ -128,12 +128,13 @@ test "any number that's too large is refused at once, and the old round stays" (
     with scenarios {
   (option, most) = each(("--cups", 50), ("--length", 600), ("--pause", 600))
   with_tool(() => {
-    write_file("puzzle.svg", "old puzzle")
-    write_file("xray.svg", "old X-ray")
+    write_file("puzzle.svg", picture_of("old puzzle"))
+    write_file("xray.svg", picture_of("old X-ray"))
     result = run_command("{option} {most + 1 + Int(above)}")
     expect result.exit_code == 2 and result.stdout == ""
     expect result.stderr.contains("{option} must be at most {most} ")
-    expect read_file("puzzle.svg") == "old puzzle" and read_file("xray.svg") == "old X-ray"
+    expect read_file("puzzle.svg") == picture_of("old puzzle")
+    expect read_file("xray.svg") == picture_of("old X-ray")
   })
 }
 
@@ -230,18 +231,22 @@ test "a failing disk never leaves a puzzle beside another round's X-ray" with sc
   })
 }
 
+fn save_round(folder: Path, puzzle_mark: Str, xray_mark: Str) {
+  save_pictures(folder, picture_of(puzzle_mark), picture_of(xray_mark))
+}
+
 fn saved_text(file: Path) -> Text {
-  io.read_text(file) catch io.Error { reason: :missing, .. } { "none" }
+  mark_of(io.read_text(file)) catch io.Error { reason: :missing, .. } { "none" }
 }
 
 test "a power cut never leaves a puzzle beside another round's X-ray"
     with Fs, Disk, FileInfo, FileControl = FakeDisk.new() {
-  save_pictures("party", "old puzzle", "old X-ray")
+  save_round("party", "old puzzle", "old X-ray")
 
   changes = each(0..=30)
   Disk.power_loss_after = changes
   var is_saved = true
-  save_pictures("party", "new puzzle", "new X-ray") catch _ { is_saved = false }
+  save_round("party", "new puzzle", "new X-ray") catch _ { is_saved = false }
   Disk.restart(each(0..10))
 
   if changes == 0 { expect not is_saved }
@@ -255,32 +260,32 @@ test "a power cut never leaves a puzzle beside another round's X-ray"
   }
 
   // The next run isn't put off by what was left, and clears it away.
-  save_pictures("party", "next puzzle", "next X-ray")
+  save_round("party", "next puzzle", "next X-ray")
   expect io.list_names("party") == ["puzzle.svg", "xray.svg"]
 }
 
 test "a full disk leaves the earlier round's X-ray"
     with Fs, Disk, FileInfo, FileControl = FakeDisk.new() {
-  save_pictures("party", "old puzzle", "old X-ray")
+  save_round("party", "old puzzle", "old X-ray")
   Fs.free_bytes = 0
-  expect save_pictures("party", "a longer puzzle", "new X-ray") fails io.Error { reason: :full, .. }
+  expect save_round("party", "a longer puzzle", "new X-ray") fails io.Error { reason: :full, .. }
   expect saved_text("party/xray.svg") == "old X-ray"
 }
 
 test "an X-ray that guests can't read stays that way"
     with Fs, Disk, FileInfo, FileControl = FakeDisk.new() {
-  save_pictures("party", "old puzzle", "old X-ray")
+  save_round("party", "old puzzle", "old X-ray")
   file_details.chmod("party/xray.svg", 0o600)
-  save_pictures("party", "new puzzle", "new X-ray")
+  save_round("party", "new puzzle", "new X-ray")
   expect mode_of("party/xray.svg") == 0o600
 }
 
 test "saving over links doesn't mix two rounds in the folder that they lead to"
     with Fs, Disk, FileInfo, FileControl = FakeDisk.new() {
-  save_pictures("party", "old puzzle", "old X-ray")
+  save_round("party", "old puzzle", "old X-ray")
   file_details.make_symlink("party/puzzle.svg", at: "puzzle.svg")
   file_details.make_symlink("party/xray.svg", at: "xray.svg")
-  save_pictures(".", "new puzzle", "new X-ray")
+  save_round(".", "new puzzle", "new X-ray")
   pair = (saved_text("party/puzzle.svg"), saved_text("party/xray.svg"))
   expect pair is ("old puzzle", "old X-ray") | ("new puzzle", "new X-ray")
 }
@@ -410,7 +415,7 @@ test "a game is saved in the folder that's named, with no seed in it" with scena
 
 test "a refused game leaves the old one whole" with scenarios {
   with_tool(() => {
-    for name in game_of_two { write_file(name, "old") }
+    for name in game_of_two { write_file(name, picture_of("old")) }
     expect run_command("--rounds 3 -c 9 -k 5 -l 4 -d 1 -s 14") == CommandResult {
       exit_code: 1,
       stderr: "hidden-key: round 2: found no fair round of that difficulty in so short a time, so try a greater --length\n",
@@ -421,15 +426,15 @@ test "a refused game leaves the old one whole" with scenarios {
     write_file("round-9.svg/inside", "a folder can't be removed")
     result = run_command("--rounds 1")
     expect result.exit_code == 3 and result.stdout == "" and result.stderr.contains("round-9.svg")
-    expect game_of_two.all(name => read_file(name) == "old")
+    expect game_of_two.all(name => read_file(name) == picture_of("old"))
   })
 }
 
 test "a game and a lone round leave each other's files alone" with scenarios {
   with_tool(() => {
-    for name in game_of_two { write_file(name, "old") }
+    for name in game_of_two { write_file(name, picture_of("old")) }
     expect run_command("-l 6 -s 1").exit_code == 0
-    expect game_of_two.all(name => read_file(name) == "old")
+    expect game_of_two.all(name => read_file(name) == picture_of("old"))
 
     lone = (read_file("puzzle.svg"), read_file("xray.svg"))
     expect run_command("--rounds 1").exit_code == 0
@@ -743,4 +748,11 @@ test "a file's second line says whose it is" with scenarios {
 test "the host's files are kept in any folder" (is_game: Bool, files: [(NameIndex, Contents)])
     with scenarios {
   expect_her_files_are_kept(is_game, files)
+}
+
+test "every picture that the program saves is one that it may replace" with scenarios {
+  arguments = each("-s 1", "-s 1 --rounds 2") + each("", " --peek")
+  with_tool(() => {
+    expect run_command(arguments).exit_code == 0 and run_command(arguments).exit_code == 0
+  })
 }

@@ -1,7 +1,41 @@
-// Keeps a save from losing a picture that the host has made read-only.
+// Keeps a save from losing a file of the host's, or a picture that she has made read-only.
 import io
 
-// A rename would replace even a file that this user may not write.
+// Every picture's second line begins with this.
+const title = "<title>Follow the Hidden Key"
+
+// An ordinary file that isn't one of this program's pictures has a name that the save needs.
+pub data NotOurs { path: Text }
+
+NotOurs is Shown {
+  fn text(self) -> LogLine {
+    "{@path} isn't one of this program's pictures, so move it or choose another --out"
+  }
+}
+
 pub fn check_not_protected(file: Path) {
-  if io.stat_no_follow(file)?.kind == :file { _ = io.open_to_write(file, create: false) }
+  claim if succeeds {
+    any io.stat_no_follow(path) returned stat {
+      path == file and (stat?.kind != :file or is_our_picture(file) returned true)
+    }
+  }
+
+  if io.stat_no_follow(file)?.kind != :file { return }
+  if not is_our_picture(file) { fail NotOurs { path: file.display() } }
+
+  // A rename would replace even a file that this user may not write.
+  _ = io.open_to_write(file, create: false)
+}
+
+// The file may be of any size and needn't be text, so its first line is never held whole.
+fn is_our_picture(path: Path) -> Bool {
+  file = io.open(path)
+  var at: Size = 0
+  loop {
+    start = at
+    chunk = file.next_at(edit at) else return false
+    if chunk.find('\n') is some(end) {
+      return file.read_exact(start + end + 1, title.size) is some(found) and found == title.bytes
+    }
+  }
 }
