@@ -756,3 +756,27 @@ test "every picture that the program saves is one that it may replace" with scen
     expect run_command(arguments).exit_code == 0 and run_command(arguments).exit_code == 0
   })
 }
+
+test "a game with the next seed has other rounds" with scenarios {
+  with_tool(() => {
+    expect run_command("--rounds 5 --seed 1").stdout == """
+      Game of 5 rounds: 5 cups, 1 key, 15 seconds each, seed 1
+      Round 1: difficulty 5.2, 21 moves
+      Round 2: difficulty 4.8, 20 moves
+      Round 3: difficulty 5.1, 20 moves
+      Round 4: difficulty 4.8, 18 moves
+      Round 5: difficulty 5.2, 21 moves
+
+      """
+
+    expect run_command("--rounds 5 --seed 2").stdout == """
+      Game of 5 rounds: 5 cups, 1 key, 15 seconds each, seed 2
+      Round 1: difficulty 5.2, 18 moves
+      Round 2: difficulty 5.1, 18 moves
+      Round 3: difficulty 4.9, 20 moves
+      Round 4: difficulty 5.2, 23 moves
+      Round 5: difficulty 5.0, 22 moves
+
+      """
+  })
+}
