@@ -53,6 +53,13 @@ pub proof fn never_gets_easier(plan: Plan, earlier: Int, later: Int) {
   claim plan.level(earlier) <= plan.level(later)
 }
 
+// Guests who have played one game meet none of its rounds' seeds in another.
+pub proof fn games_share_no_seed(one: Plan, n: Int, other: Plan, m: Int) {
+  require 0 <= n < one.rounds and 0 <= m < other.rounds
+  require 0 <= one.seed <= 999_999 and 0 <= other.seed <= 999_999
+  claim if one.round_seed(n) == other.round_seed(m) { one.seed == other.seed and n == m }
+}
+
 // `puzzle` came from `compose`, as a lone round does, for the options of the round at index n.
 spec fn is_composed(plan: Plan, n: Int, puzzle: Puzzle) -> Bool {
   any compose(request, seed, _) returned composed {
@@ -62,7 +69,7 @@ spec fn is_composed(plan: Plan, n: Int, puzzle: Puzzle) -> Bool {
       and request.seconds == plan.first.seconds
       and request.has_peek == plan.first.has_peek
       and rises_evenly(plan, n, request.difficulty)
-      and seed == plan.seed + n
+      and seed == plan.round_seed(n)
   }
 }
 
@@ -76,6 +83,14 @@ fn Plan.level(self, n: Int) -> Difficulty {
   @first.difficulty + (2 * (@final - @first.difficulty) * n + steps) / (2 * steps)
 }
 
+// The seed of the round at index n.
+fn Plan.round_seed(self, n: Int) -> Int {
+  require 0 <= n < @rounds
+  claim result == @seed + n
+
+  @seed + n
+}
+
 // All the rounds share the one deadline.
 pub fn compose_game(plan: Plan, deadline: MonotonicTime) -> List<Puzzle> {
   claim if succeeds {
@@ -87,7 +102,7 @@ pub fn compose_game(plan: Plan, deadline: MonotonicTime) -> List<Puzzle> {
   var puzzles = List<Puzzle>()
   for n in 0..plan.rounds {
     request = Request { ..plan.first, difficulty: plan.level(n) }
-    puzzle = compose(request, plan.seed + n, deadline) catch e {
+    puzzle = compose(request, plan.round_seed(n), deadline) catch e {
       fail Unmade { round: n + 1, is_out_of_time: e is TooSlow(_) }
     }
 
