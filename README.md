@@ -59,13 +59,14 @@ It prints each round's score, and with `--answer` each round's answer sheet too:
 
     Game of 3 rounds: 5 cups, 1 key, 15 seconds each, seed 42
     Round 1: difficulty 2.2, 11 moves
-    Round 2: difficulty 4.8, 20 moves
-    Round 3: difficulty 7.0, 31 moves
+    Round 2: difficulty 4.8, 19 moves
+    Round 3: difficulty 6.9, 32 moves
 
 A game has at most 5 keys and 60 seconds a round, and takes no `--pause`. Its levels rise evenly from
 `--difficulty` to `--final`, rounded to whole levels with halves going up. `--final` can't be lower,
 and needs at least two rounds. Round R is the round that the same options make alone, at its level,
-with the seed plus R − 1. None of a game's pictures has the seed.
+with the seed plus 1,000,000 × (R − 1). So no two games with different seeds from 0 to 999,999 share
+a round's seed. None of a game's pictures has the seed.
 
 Print **card.svg** for each guest, on A4. Then open **round-1.svg** in a browser, and click:
 
@@ -143,6 +144,8 @@ files' names, the messages and the exit codes. Nothing proves that a round is fo
 - It has the number of rounds that you asked for. None is made for more than 12 rounds, 5 keys or 60
   seconds a round.
 - Each round is made in the same way as a lone one, with your options, its own level and its own seed.
+- The rounds' seeds are as described above. Among games with seeds from 0 to 999,999, no two rounds
+  have the same one.
 - The levels rise as described above. The first and last are the ones you gave, and none is lower
   than the one before. Two rounds of the same level may still score up to 0.5 apart.
 - Its pictures, summary and answer sheets come from those same rounds. That none is left out or put

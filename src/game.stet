@@ -3,6 +3,9 @@ import ./composer { Difficulty, Puzzle, Request, TooShort, TooSlow, compose }
 
 pub const most_rounds = 12
 
+// From one round's seed to the next one's.
+const seed_step = 1_000_000
+
 // `first` is the first round's request, and `final` is the last round's difficulty.
 pub data Plan { first: Request, rounds: Int, final: Difficulty, seed: Int }
   where 1 <= rounds <= most_rounds and first.difficulty <= final and can_count_on(seed, rounds)
@@ -33,7 +36,9 @@ pub fn puzzle_name(round: Int) -> Literal { names[round - 1].0 }
 pub fn xray_name(round: Int) -> Literal { names[round - 1].1 }
 
 // Whether there's a seed for each round.
-pub fn can_count_on(seed: Int, rounds: Int) -> Bool { i128(seed) + rounds - 1 <= Int.max_value() }
+pub fn can_count_on(seed: Int, rounds: Int) -> Bool {
+  i128(seed) + (i128(rounds) - 1) * seed_step <= Int.max_value()
+}
 
 // The level is within half of the line from the first level to the last, and a half rounds up.
 spec fn rises_evenly(plan: Plan, n: Int, level: Int) -> Bool {
@@ -86,9 +91,9 @@ fn Plan.level(self, n: Int) -> Difficulty {
 // The seed of the round at index n.
 fn Plan.round_seed(self, n: Int) -> Int {
   require 0 <= n < @rounds
-  claim result == @seed + n
+  claim result == @seed + 1_000_000 * n
 
-  @seed + n
+  @seed + seed_step * n
 }
 
 // All the rounds share the one deadline.

@@ -40,7 +40,7 @@ data Options {
     rounds is none or pause is none, "--pause can't be used with --rounds",
     final is none or (rounds else 1) >= 2, "--final needs a game of at least 2 --rounds",
     (final else difficulty) >= difficulty, "--final can't be lower than --difficulty",
-    can_count_on(seed else 0, rounds else 1), "--seed is too large to give each round the next one",
+    can_count_on(seed else 0, rounds else 1), "--seed is too large to give each round its own",
     keys <= cups, "there can't be more keys than cups"
 
 Options is cli.Cli {

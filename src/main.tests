@@ -103,6 +103,7 @@ table Mistake | arguments: Str                      | message: Str {
   low_final   | "--rounds 3 -d 6 --final 5"         | "--final can't be lower"
   high_final  | "--rounds 3 --final 11"             | "--final"
   last_seed   | "--rounds 3 -s 9223372036854775806" | "--seed is too large"
+  next_seed   | "--rounds 2 -s 9223372036853775808" | "--seed is too large"
 }
 
 test "a wrong option is refused" with scenarios {
@@ -318,8 +319,8 @@ test "a game's summary has a line for each round" with scenarios {
     expect run_command("--rounds 3 --difficulty 2 --final 7 --seed 42").stdout == """
       Game of 3 rounds: 5 cups, 1 key, 15 seconds each, seed 42
       Round 1: difficulty 2.2, 11 moves
-      Round 2: difficulty 4.8, 20 moves
-      Round 3: difficulty 7.0, 31 moves
+      Round 2: difficulty 4.8, 19 moves
+      Round 3: difficulty 6.9, 32 moves
 
       """
 
@@ -334,17 +335,17 @@ test "a game's summary has a line for each round" with scenarios {
     ).stdout == """
       Game of 12 rounds: 50 cups, 5 keys, 60 seconds each, seed 100
       Round 1: difficulty 1.1, 211 moves
-      Round 2: difficulty 2.1, 303 moves
-      Round 3: difficulty 3.2, 449 moves
-      Round 4: difficulty 3.2, 454 moves
-      Round 5: difficulty 4.0, 610 moves
-      Round 6: difficulty 5.1, 766 moves
-      Round 7: difficulty 6.1, 1,037 moves
-      Round 8: difficulty 7.2, 1,363 moves
-      Round 9: difficulty 8.2, 1,717 moves
-      Round 10: difficulty 7.9, 1,698 moves
-      Round 11: difficulty 9.0, 2,151 moves
-      Round 12: difficulty 9.9, 2,636 moves
+      Round 2: difficulty 2.0, 338 moves
+      Round 3: difficulty 3.0, 453 moves
+      Round 4: difficulty 2.8, 440 moves
+      Round 5: difficulty 4.1, 613 moves
+      Round 6: difficulty 5.1, 832 moves
+      Round 7: difficulty 6.1, 1,058 moves
+      Round 8: difficulty 7.0, 1,313 moves
+      Round 9: difficulty 8.1, 1,707 moves
+      Round 10: difficulty 8.2, 1,586 moves
+      Round 11: difficulty 9.0, 2,140 moves
+      Round 12: difficulty 10.0, 2,686 moves
 
       """
   })
@@ -357,7 +358,7 @@ test "a game's answer sheets follow its summary" with scenarios {
     ).stdout == """
       Game of 2 rounds: 4 cups, 2 keys, 8 seconds each, seed 7
       Round 1: difficulty 1.0, 5 moves
-      Round 2: difficulty 2.8, 7 moves
+      Round 2: difficulty 3.1, 7 moves
 
       Round 1
       The gold key A starts under cup 2.
@@ -371,17 +372,17 @@ test "a game's answer sheets follow its summary" with scenarios {
       The blue key B ends under cup 4.
 
       Round 2
-      The gold key A starts under cup 3.
+      The gold key A starts under cup 2.
       The blue key B starts under cup 1.
-         0.0 s  turn 2 to 1 to 3
-         1.0 s  swap 4 and 3
-         2.1 s  hand off from 2 to 3
-         3.3 s  swap 1 and 2
+         0.0 s  swap 4 and 3
+         1.1 s  turn 1 to 2 to 3
+         2.3 s  turn 4 to 3 to 2
+         3.5 s  swap 1 and 3
          4.6 s  swap 4 and 3
-         5.8 s  swap 1 and 2
-         6.8 s  swap 4 and 2
-      The gold key A ends under cup 2.
-      The blue key B ends under cup 3.
+         5.8 s  turn 2 to 4 to 3
+         6.9 s  swap 1 and 2
+      The gold key A ends under cup 4.
+      The blue key B ends under cup 1.
 
       """
   })
@@ -401,7 +402,7 @@ const game_of_two: List<Text> = [
 
 test "a game is saved in the folder that's named, with no seed in it" with scenarios {
   with_tool(() => {
-    expect run_command("--rounds 2 -l 8 -s 9223372036854775806 --out party").exit_code == 0
+    expect run_command("--rounds 2 -l 8 -s 9223372036853775807 --out party").exit_code == 0
     for name in game_of_two {
       picture = read_file("party/{name}") else panic("it was saved")
       expect not picture.contains("92233720") and not picture.contains("seed")
@@ -418,7 +419,7 @@ test "a refused game leaves the old one whole" with scenarios {
     for name in game_of_two { write_file(name, picture_of("old")) }
     expect run_command("--rounds 3 -c 9 -k 5 -l 4 -d 1 -s 14") == CommandResult {
       exit_code: 1,
-      stderr: "hidden-key: round 2: found no fair round of that difficulty in so short a time, so try a greater --length\n",
+      stderr: "hidden-key: round 3: found no fair round of that difficulty in so short a time, so try a greater --length\n",
     }
 
     expect run_command("--rounds 13").exit_code == 2
@@ -580,7 +581,7 @@ test "each round of a game has a peek" with scenarios {
     expect result.stdout == """
       Game of 2 rounds: 4 cups, 1 key, 10 seconds each, seed 1
       Round 1: difficulty 0.9, 6 moves
-      Round 2: difficulty 2.8, 9 moves
+      Round 2: difficulty 3.1, 9 moves
 
       Round 1
       The gold key A starts under cup 2.
@@ -595,17 +596,17 @@ test "each round of a game has a peek" with scenarios {
 
       Round 2
       The gold key A starts under cup 1.
-         0.0 s  turn 2 to 4 to 3
-         1.2 s  swap 1 and 2
-         2.2 s  swap 4 and 3
-         3.3 s  hand off from 2 to 4
-         4.4 s  swap 1 and 2
-         5.6 s  peek
-         5.6 s  feint 4 and 2
-         6.8 s  turn 3 to 1 to 2
-         8.0 s  swap 4 and 2
-         9.0 s  swap 3 and 4
-      The gold key A ends under cup 2.
+         0.0 s  feint 2 and 1
+         1.1 s  swap 4 and 3
+         2.2 s  swap 1 and 3
+         3.4 s  turn 2 to 4 to 3
+         4.4 s  hand off from 2 to 4
+         5.4 s  peek
+         5.4 s  feint 1 and 2
+         6.6 s  turn 4 to 3 to 2
+         7.8 s  swap 1 and 2
+         9.0 s  swap 4 and 3
+      The gold key A ends under cup 4.
 
       """
   })
@@ -657,7 +658,7 @@ test "the host is told when a peek needs another round" with scenarios {
     expect lone.exit_code == 0 and lone.stderr == "hidden-key: {notice}"
 
     // A game's round is still the one that its options and seed make alone.
-    game = run_command("--rounds 3 -d 2 -s 0 --answer --peek")
+    game = run_command("--rounds 3 -d 2 -s -999999 --answer --peek")
     expect game.exit_code == 0 and game.stderr == "hidden-key: round 2: {notice}"
     sheet = lone.stdout.cut_text("\n\n").1 else panic("the sheet follows the summary")
     expect game.stdout.contains("Round 2\n{sheet}")

@@ -138,7 +138,7 @@ def host(browser, cups, keys, seconds, levels, seed, peek=False):
 
     screen = Screen(browser, button_places(browser, folder))
     for number, level in enumerate(levels, 1):
-        request = Request(cups, keys, seconds, level, seed + number - 1, peek)
+        request = Request(cups, keys, seconds, level, seed + 1_000_000 * (number - 1), peek)
         make_round(request)
         label = f"Round {number} of {len(levels)}"
         way_on = "Next round" if number < len(levels) else "That's the game!"
