@@ -781,3 +781,21 @@ test "a game with the next seed has other rounds" with scenarios {
       """
   })
 }
+
+test "--out party/. saves both pictures in party" with scenarios {
+  with_tool(() => {
+    write_file("party/guests.txt", "twelve guests\n")
+    expect run_command("--seed 1 --out party/.") == CommandResult {
+      stdout: """
+        5 cups, 1 key, 21 moves in 15 seconds, seed 1
+        Difficulty 5.2
+          speed 4.6: a key's cup covers 3.5 cup sizes a second
+          closeness 5.7: decoys pass 0.26 of a cup size from it
+
+        """,
+    }
+
+    expect all_files().keys().sorted() == ["party/guests.txt", "party/puzzle.svg", "party/xray.svg"]
+    expect read_file("party/guests.txt") == "twelve guests\n"
+  })
+}

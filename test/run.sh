@@ -50,6 +50,19 @@ expect_text game/round-12-xray.svg 'Round 12 of 12'
 expect_exit 0 "$PROGRAM" --rounds 1 --out game
 test "$(LC_ALL=C ls -A game | tr '\n' ' ')" = 'card.svg round-1-xray.svg round-1.svg '
 
+# The limits don't let a link lead out of the working folder, so the host is told what to do instead.
+mkdir home usb
+cd home
+ln -s ../usb party
+for folder in party party/game; do
+  expect_exit 3 "$PROGRAM" --seed 1 --out "$folder"
+  tail -n 1 err > last
+  expect_text last "$folder"
+  expect_text last 'is reached through a link, so give its real path'
+done
+expect_exit 0 "$PROGRAM" --seed 1 --out ../usb
+cd ..
+
 expect_exit 2 timeout 10 "$PROGRAM" --cups 4000000000 --out huge
 expect_text err '--cups must be at most 50'
 test ! -e huge
