@@ -799,3 +799,15 @@ test "--out party/. saves both pictures in party" with scenarios {
     expect read_file("party/guests.txt") == "twelve guests\n"
   })
 }
+
+test "a dot at the end of --out changes nothing, even in a refusal" with scenarios {
+  folder = each("party", "new", "new/game", ".", "party/..", "hers", "hers/card.svg")
+  (ending, options) = (each("/.", "/./", "//.", "/./."), each("", "--rounds 1"))
+  with_tool(() => {
+    for path in ["party/guests.txt", "hers/card.svg", "hers/xray.svg"] { write_file(path, drawing) }
+    dotted = run_command("-c 3 -l 6 -s 1 {options} --out {folder}{ending}")
+    saved = all_files()
+    expect run_command("-c 3 -l 6 -s 1 {options} --out {folder}") == dotted
+    expect all_files().keys().sorted() == saved.keys().sorted()
+  })
+}
