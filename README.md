@@ -51,6 +51,10 @@ command exits with 1 if it finds no fair round, which can happen for a length be
 or up to about 10 for an easy round with dozens of keys. A slow machine may also run out of time on a
 very large round. It exits with 2 for a wrong option, and with 3 if it can't write.
 
+**`--out` can't go through a link that leads out of the folder you're in,** since the program isn't
+allowed to follow one. If party is a link to ../usb, then `--out party` and `--out party/game` exit
+with 3 and say so. Give the real path, as in `--out ../usb`.
+
 ## A whole game
 
     ./hidden-key --rounds 3 --difficulty 2 --final 7 --seed 42 --out party
@@ -119,6 +123,7 @@ hidden drafts, such as .card.svg.draft.
 Most of the proofs are about the plan of a round: where each cup and key is, 40 times a second, during
 the shuffle. **That the pictures and the printed words match that plan is only tested.** So are the
 files' names, the messages and the exit codes. Nothing proves that a round is found, or how soon.
+Dropping a `/` or a `/.` from the end of `--out` is only tested too.
 
 **Proved of every round,** alone or in a game:
 - It has the cups, keys and length that you asked for.
@@ -184,6 +189,8 @@ files' names, the messages and the exit codes. Nothing proves that a round is fo
   wait for Start and for Reveal, ignore stray clicks and double clicks, and otherwise play as its
   lone round does. The buttons have to be large and clear, and cover nothing.
 - test/card.py prints the card in Chromium, and checks that it's one page of A4 with all its boxes.
+- test/folders.py spells `--out` in hundreds of ways, with dots, slashes and links. The pictures have
+  to be in the folder that it names, unless a link bars the way.
 - test/run.sh times the largest round and the largest game, and tests with a slow clock check that a
   search gives up within 10 seconds.
 - A test compares rounds with and without a peek, which may differ only if a key would stand still.

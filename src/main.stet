@@ -3,6 +3,7 @@ import io
 import ./composer { Difficulty, Puzzle, Request, TooSlow, compose, deadline_from_now }
 import ./game { Plan, can_count_on, compose_game, most_rounds }
 import ./game_files { draw_game, save_game }
+import ./out_folder { folder_named, has_empty_ending, is_behind_link }
 import ./pictures
 import ./protection { check_not_protected }
 import ./report
@@ -131,7 +132,13 @@ claim before report.game_summary(puzzles) { is_the_game(puzzles) }
 claim before report.game_answer_sheets(puzzles) { is_the_game(puzzles) }
 
 // Those pictures are all that it saves, and they go where the host asked.
-claim never uses files except [save_pictures, save_game]
+claim never uses files except [save_pictures, save_game, is_behind_link]
+
+spec fn is_out(folder: Path, options: Options) -> Bool {
+  if options.out is some(out) {
+    folder == if has_empty_ending(out.text()) { folder_named(out) } else { out.path() }
+  }
+}
 
 claim before save_pictures(_, puzzle_svg, xray_svg) {
   (any pictures.puzzle_svg(_, _) returned drawn { puzzle_svg == drawn })
@@ -139,16 +146,12 @@ claim before save_pictures(_, puzzle_svg, xray_svg) {
 }
 
 claim before save_pictures(folder, _, _) {
-  any cli.read<Options>(_, _, _, _, _) returned options {
-    if options.out is some(out) { folder == out.path() }
-  }
+  any cli.read<Options>(_, _, _, _, _) returned options { is_out(folder, options) }
 }
 
 claim before save_game(folder, saved, _) {
   (any draw_game(_, _) returned drawn { identical(saved, drawn[..]) })
-    and any cli.read<Options>(_, _, _, _, _) returned options {
-      if options.out is some(out) { folder == out.path() }
-    }
+    and any cli.read<Options>(_, _, _, _, _) returned options { is_out(folder, options) }
 }
 
 // A run saves a lone round or a game, and never both.
@@ -262,13 +265,19 @@ fn main() -> u8 {
   }
 
   seed = options.seed else Random.below(1_000_000)
-  folder: Path = if options.out is some(out) { out.path() } else { "." }
-  if options.rounds is some(rounds) {
+  folder: Path = if options.out is some(out) { folder_named(out) } else { "." }
+  exit_code = if options.rounds is some(rounds) {
     plan = Plan { first: request, rounds, final: options.final else options.difficulty, seed }
     make_game(plan, folder, options.answer)
   } else {
     make_round(request, seed, options.pause else usual_pause, folder, options.answer)
   }
+
+  if exit_code == 3 and options.out is some(out) and is_behind_link(out) {
+    Log.line("hidden-key: {folder.display()} is reached through a link, so give its real path")
+  }
+
+  exit_code
 }
 
 fn make_round(request: Request, seed: Int, pause: Int, folder: Path, tells_answer: Bool) -> u8 {
