@@ -1,7 +1,8 @@
 // These tests run the real main on a simulated machine.
 import file_details
 import server/scenarios {
-  CommandResult, check_concurrent, main_host, read_file, set_disk_fault, run_command, write_file,
+  CommandResult, check_concurrent, main_host, read_file, set_disk_fault, run_command, start_command,
+  write_file,
 }
 import system { FakeDisk }
 import ./helpers { Occupant, everything_in, mark_of, mode_of, occupy, picture_of }
@@ -809,5 +810,21 @@ test "a dot at the end of --out changes nothing, even in a refusal" with scenari
     saved = all_files()
     expect run_command("-c 3 -l 6 -s 1 {options} --out {folder}") == dotted
     expect all_files().keys().sorted() == saved.keys().sorted()
+  })
+}
+
+test "a busy folder is given up on after 8 seconds, and keeps what it had" with scenarios {
+  options = each("", "--rounds 2")
+  with_tool(() => {
+    expect run_command("{options} --seed 1 --out party").exit_code == 0
+    before = all_files()
+    main_host().run_function(() => {
+      _lock = io.lock("party/")
+      run = start_command("{options} --seed 2 --out party")
+      expect run.wait_for_exit(7900ms) is none and run.wait_for_exit(1s) == 3
+      expect run.stdout() == "" and run.stderr() == "hidden-key: \"party/\": it's busy\n"
+    })
+
+    expect all_files() == before
   })
 }
