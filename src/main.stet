@@ -158,6 +158,15 @@ claim before save_game(folder, saved, _) {
 claim before save_pictures(_, _, _) { not is_game() }
 claim before save_game(_, _, _) { is_game() }
 
+// A run has one deadline, so the search's time counts too. It waits for no lock beyond that.
+claim before deadline_from_now() { not deadline_from_now called }
+
+claim before io.lock(_, wait, _) {
+  any deadline_from_now() returned deadline {
+    last Clock.monotonic() returned now and wait <= max(deadline - now, 0s)
+  }
+}
+
 fn puzzle_file(folder: Path) -> Path { "{folder}/puzzle.svg" }
 fn xray_file(folder: Path) -> Path { "{folder}/xray.svg" }
 
