@@ -29,6 +29,7 @@
 17. A peek shows every key, at the cup that really has it.
 18. Without `--peek`, no picture or answer sheet has any trace of one.
 19. A file of mine is never replaced or removed, and a refusal leaves my folder as it was.
+20. A round or a game is made or refused within 10 seconds, even in a busy folder.
 
 ## Other rules
 - The length is in seconds of shuffling. A harder round fits more moves into the same time.
@@ -73,5 +74,5 @@
   name, such as round-13.svg or round-01.svg, is left alone.
 - If any of those names is a read-only picture or a folder, a game is refused with exit 3, even if
   it would only have removed it. To replace a game, the disk needs room for both at once.
-- A game waits for another run that's saving in its folder, but gives up with exit 3 once its own
-  8 seconds are over.
+- A round or a game waits for another run that's saving in its folder, but gives up with exit 3 once
+  its own 8 seconds are over, counting the search.

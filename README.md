@@ -49,7 +49,8 @@ A short, easy round may have no handoff or feint. Two cups for under 10 seconds 
 A round is made or refused within 10 seconds, and the largest usually takes a second or two. The
 command exits with 1 if it finds no fair round, which can happen for a length below about 6 seconds,
 or up to about 10 for an easy round with dozens of keys. A slow machine may also run out of time on a
-very large round. It exits with 2 for a wrong option, and with 3 if it can't write.
+very large round. It exits with 2 for a wrong option, and with 3 if it can't write, or if the folder
+is still busy with another run after 8 seconds.
 
 **`--out` can't go through a link that leads out of the folder you're in,** since the program isn't
 allowed to follow one. If party is a link to ../usb, then `--out party` and `--out party/game` exit

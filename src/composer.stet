@@ -43,7 +43,7 @@ pub type TooSlow {}
 
 pub fn deadline_from_now() -> MonotonicTime { Clock.monotonic() + patience }
 
-// A round that's part of a game is given the game's deadline.
+// A run has one deadline, which its rounds share with each other and with the save.
 pub fn compose(request: Request, seed: Int, shared_deadline: MonotonicTime? = none) -> Puzzle {
   // These share no limit or check with the code, so that loosening one can't loosen them too.
   claim if succeeds {

@@ -140,12 +140,12 @@ spec fn is_out(folder: Path, options: Options) -> Bool {
   }
 }
 
-claim before save_pictures(_, puzzle_svg, xray_svg) {
+claim before save_pictures(_, puzzle_svg, xray_svg, _) {
   (any pictures.puzzle_svg(_, _) returned drawn { puzzle_svg == drawn })
     and any pictures.xray_svg(_) returned drawn { xray_svg == drawn }
 }
 
-claim before save_pictures(folder, _, _) {
+claim before save_pictures(folder, _, _, _) {
   any cli.read<Options>(_, _, _, _, _) returned options { is_out(folder, options) }
 }
 
@@ -155,7 +155,7 @@ claim before save_game(folder, saved, _) {
 }
 
 // A run saves a lone round or a game, and never both.
-claim before save_pictures(_, _, _) { not is_game() }
+claim before save_pictures(_, _, _, _) { not is_game() }
 claim before save_game(_, _, _) { is_game() }
 
 // A run has one deadline, so the search's time counts too. It waits for no lock beyond that.
@@ -175,8 +175,9 @@ fn puzzle_draft(folder: Path) -> Path { "{folder}/.puzzle.svg.draft" }
 fn xray_draft(folder: Path) -> Path { "{folder}/.xray.svg.draft" }
 
 // If either picture can't be written, the folder keeps the round that it had. However this is
-// interrupted, it never leaves a puzzle beside another round's X-ray.
-fn save_pictures(folder: Path, puzzle_svg: Str, xray_svg: Str) {
+// interrupted, it never leaves a puzzle beside another round's X-ray. It waits for another run
+// until `deadline`.
+fn save_pictures(folder: Path, puzzle_svg: Str, xray_svg: Str, deadline: MonotonicTime) {
   claim never uses files except [
     files.read,
     io.make_folders,
@@ -229,7 +230,7 @@ fn save_pictures(folder: Path, puzzle_svg: Str, xray_svg: Str) {
   claim if succeeds { io.rename(_, xray_file(folder), _) returned _ }
 
   io.make_folders(folder)
-  _lock = io.lock("{folder}/")
+  _lock = io.lock("{folder}/", wait: max(deadline - Clock.monotonic(), 0s))
   check_not_protected(puzzle_file(folder))
   check_not_protected(xray_file(folder))
   remove_drafts(folder)  // A run that was killed may have left them.
@@ -290,11 +291,17 @@ fn main() -> u8 {
 }
 
 fn make_round(request: Request, seed: Int, pause: Int, folder: Path, tells_answer: Bool) -> u8 {
-  puzzle = compose(request, seed) catch e {
+  deadline = deadline_from_now()
+  puzzle = compose(request, seed, deadline) catch e {
     return io.report(1, "hidden-key: {refusal(is_out_of_time: e is TooSlow(_))}")
   }
 
-  save_pictures(folder, pictures.puzzle_svg(puzzle, pause), pictures.xray_svg(puzzle)) catch e {
+  save_pictures(
+    folder,
+    pictures.puzzle_svg(puzzle, pause),
+    pictures.xray_svg(puzzle),
+    deadline,
+  ) catch e {
     return io.report(3, "hidden-key: {e}")
   }
 

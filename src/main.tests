@@ -202,7 +202,8 @@ test "a folder that can't be made is reported" with scenarios {
 }
 
 test "two runs at once leave one round's pictures" with scenarios {
-  with_tool(() => check_concurrent("-c 3 -l 6 -d 1 -s 1", "-c 3 -l 6 -d 1 -s 2"))
+  // The first is paused for so long that the second may give up, and is then run again.
+  with_tool(() => check_concurrent("-c 3 -l 6 -d 1 -s 1", "-c 3 -l 6 -d 1 -s 2", busy: ["busy"]))
 }
 
 // The seed whose own folder has a copy of this picture, since a puzzle doesn't say.
@@ -234,7 +235,7 @@ test "a failing disk never leaves a puzzle beside another round's X-ray" with sc
 }
 
 fn save_round(folder: Path, puzzle_mark: Str, xray_mark: Str) {
-  save_pictures(folder, picture_of(puzzle_mark), picture_of(xray_mark))
+  save_pictures(folder, picture_of(puzzle_mark), picture_of(xray_mark), deadline_from_now())
 }
 
 fn saved_text(file: Path) -> Text {
@@ -304,7 +305,7 @@ test "a save changes just the two pictures' contents, or is refused and changes 
   room = each(0, 15_000, 25_000)
   Fs.free_bytes = room
   var is_saved = true
-  save_pictures(".", puzzle, xray) catch _ { is_saved = false }
+  save_pictures(".", puzzle, xray, deadline_from_now()) catch _ { is_saved = false }
 
   if is_saved {
     expected["puzzle.svg"] = (if at_puzzle is :private { 0o600 } else { 0o644 }, puzzle)
@@ -827,4 +828,15 @@ test "a busy folder is given up on after 8 seconds, and keeps what it had" with 
 
     expect all_files() == before
   })
+}
+
+test "a folder that's let go in time is saved in" with scenarios {
+  (options, name) = each(("", "xray.svg"), ("--rounds 2", "card.svg"))
+  with_tool(() => main_host().run_function(() => {
+    lock = io.lock("./")
+    run = start_command("{options} --seed 2")
+    expect run.wait_for_exit(7s) is none and read_file(name) is none
+    _ = take lock
+    expect run.wait_for_exit(2s) == 0 and read_file(name) is not none
+  }))
 }

@@ -33,6 +33,10 @@ expect_text xray.svg '</svg>'
 # So is one whose first several drafts miss their difficulty.
 expect_exit 0 timeout 10 "$PROGRAM" --cups 50 --keys 50 --length 600 --difficulty 3 --seed 56
 
+# In a busy folder it's refused in time, since the search counts toward the wait.
+expect_exit 3 flock . timeout 10 "$PROGRAM" --cups 50 --keys 50 --length 600 --difficulty 3 --seed 56
+expect_text err busy
+
 # This one is refused only after every draft has been tried.
 expect_exit 1 timeout 10 "$PROGRAM" --cups 50 --keys 50 --length 7 --difficulty 1 --seed 1
 expect_text err 'try a greater --length'
