@@ -41,7 +41,7 @@ fn file(folder: Path, name: Literal) -> Path { "{folder}/{name}" }
 fn draft(folder: Path, name: Literal) -> Path { "{folder}/.{name}.draft" }
 
 spec fn are_all_checked(folder: Path) -> Bool {
-  every name in all_names { check_not_protected(file(folder, name)) returned _ }
+  every name in all_names { check_not_protected(file(folder, name), _) returned _ }
 }
 
 // If any picture can't be written, the folder keeps the game that it had. However this is
@@ -97,7 +97,7 @@ pub fn save_game(folder: Path, drawn: [Picture], deadline: MonotonicTime) {
 
   io.make_folders(folder)
   _lock = io.lock("{folder}/", wait: max(deadline - Clock.monotonic(), 0s))
-  for name in all_names { check_can_be_removed(file(folder, name)) }
+  for name in all_names { check_can_be_removed(file(folder, name), deadline) }
   remove_drafts(folder)  // A run that was killed may have left them.
   {
     for n, picture in drawn {
@@ -124,9 +124,9 @@ pub fn save_game(folder: Path, drawn: [Picture], deadline: MonotonicTime) {
 }
 
 // Finds what would otherwise stop the old game's removal halfway.
-fn check_can_be_removed(path: Path) {
+fn check_can_be_removed(path: Path, deadline: MonotonicTime) {
   if io.stat_no_follow(path)?.kind == :folder { fail io.error(path, :is_folder) }
-  check_not_protected(path)
+  check_not_protected(path, deadline)
 }
 
 fn remove_drafts(folder: Path) {

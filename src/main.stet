@@ -198,11 +198,11 @@ fn save_pictures(folder: Path, puzzle_svg: Str, xray_svg: Str, deadline: Monoton
   claim before io.remove(path, _) {
     path == puzzle_draft(folder)
       or path == xray_draft(folder)
-      or check_not_protected(path) returned _
+      or check_not_protected(path, _) returned _
   }
 
-  claim before io.rename(_, to, _) { check_not_protected(to) returned _ }
-  claim before check_not_protected(_) { not io.remove called and not io.stage called }
+  claim before io.rename(_, to, _) { check_not_protected(to, _) returned _ }
+  claim before check_not_protected(_, _) { not io.remove called and not io.stage called }
 
   // Nothing of the old round is lost until all of the new one has been written.
   claim before io.remove(path, is_durable) {
@@ -231,8 +231,8 @@ fn save_pictures(folder: Path, puzzle_svg: Str, xray_svg: Str, deadline: Monoton
 
   io.make_folders(folder)
   _lock = io.lock("{folder}/", wait: max(deadline - Clock.monotonic(), 0s))
-  check_not_protected(puzzle_file(folder))
-  check_not_protected(xray_file(folder))
+  check_not_protected(puzzle_file(folder), deadline)
+  check_not_protected(xray_file(folder), deadline)
   remove_drafts(folder)  // A run that was killed may have left them.
   {
     io.stage(puzzle_file(folder), puzzle_svg, at: puzzle_draft(folder))

@@ -13,22 +13,23 @@ NotOurs is Shown {
   }
 }
 
-pub fn check_not_protected(file: Path) {
+pub fn check_not_protected(file: Path, deadline: MonotonicTime) {
   claim if succeeds {
     any io.stat_no_follow(path) returned stat {
-      path == file and (stat?.kind != :file or is_our_picture(file) returned true)
+      path == file and (stat?.kind != :file or is_our_picture(file, _) returned true)
     }
   }
 
   if io.stat_no_follow(file)?.kind != :file { return }
-  if not is_our_picture(file) { fail NotOurs { path: file.display() } }
+  if not is_our_picture(file, deadline) { fail NotOurs { path: file.display() } }
 
   // A rename would replace even a file that this user may not write.
   _ = io.open_to_write(file, create: false)
 }
 
-// The file may be of any size and needn't be text, so its first line is never held whole.
-fn is_our_picture(path: Path) -> Bool {
+// The file may be of any size and needn't be text, so its first line is never held whole. If
+// that line is still going at `deadline`, the file is taken to be the host's.
+fn is_our_picture(path: Path, deadline: MonotonicTime) -> Bool {
   file = io.open(path)
   var at: Size = 0
   loop {
@@ -37,5 +38,7 @@ fn is_our_picture(path: Path) -> Bool {
     if chunk.find('\n') is some(end) {
       return file.read_exact(start + end + 1, title.size) is some(found) and found == title.bytes
     }
+
+    if Clock.monotonic() > deadline { return false }
   }
 }
