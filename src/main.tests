@@ -99,6 +99,8 @@ table Mistake | arguments: Str                      | message: Str {
   game_cups   | "--rounds 2 -k 6"                   | "--keys must be at most 5"
   game_length | "--rounds 1 -l 61"                  | "--length must be at most 60 "
   game_pause  | "--rounds 3 --pause 10"             | "--pause can't be used"
+  over_600    | "--length 601 --rounds 2"           | "--length must be at most 60 in a game"
+  pause_601   | "--rounds 2 --pause 601"            | "--pause can't be used with --rounds"
   lone_final  | "--final 5"                         | "--final needs"
   one_final   | "--rounds 1 --final 5"              | "--final needs"
   low_final   | "--rounds 3 -d 6 --final 5"         | "--final can't be lower"
