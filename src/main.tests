@@ -842,3 +842,60 @@ test "a folder that's let go in time is saved in" with scenarios {
     expect run.wait_for_exit(2s) == 0 and read_file(name) is not none
   }))
 }
+
+// A command line for a game, with an option before or after --rounds, in each way of writing them.
+fn in_a_game(long: Str, short: Str, value: Str) -> Text {
+  option = each("{long} {value}", "{long}={value}", "{short} {value}", "{short}{value}")
+  rounds = each("--rounds 2", "--rounds=2")
+  each("{rounds} {option}", "{option} {rounds}")
+}
+
+fn refused_with(message: Str) -> CommandResult {
+  CommandResult { exit_code: 2, stderr: "hidden-key: {message} (see --help)\n" }
+}
+
+// Both sides of each limit that a number meets on its way in.
+const over_sixty: List<Text> = [
+  "61",
+  "600",
+  "601",
+  "+601",
+  "9223372036854775807",
+  "9223372036854775808",
+  "5".repeat(400),
+]
+
+const under_one: List<Text> = ["0", "-1", "-9223372036854775808", "-9223372036854775809"]
+
+test "any length over 60 in a game is refused with a game's limit" with scenarios {
+  arguments = in_a_game("--length", "-l", each(over_sixty))
+  with_tool(() => {
+    expect run_command(arguments) == refused_with("--length must be at most 60 in a game")
+  })
+}
+
+test "any pause in a game is refused as a pause" with scenarios {
+  arguments = in_a_game("--pause", "-p", each(over_sixty + under_one + ["10", "ten"]))
+  with_tool(() => {
+    expect run_command(arguments) == refused_with("--pause can't be used with --rounds")
+  })
+}
+
+test "a host who tries a limit that she's told isn't refused again" with scenarios {
+  (option, game) = (each("--cups", "--keys", "--length", "--pause"), each("", "--rounds 1"))
+  value = each(over_sixty + under_one)
+  with_tool(() => {
+    told = run_command("{game} -s 1 {option} {value}").stderr
+    for limit in told.words().filter_map(word => word.to_int()) {
+      expect run_command("{game} -s 1 {option} {limit}").exit_code != 2
+    }
+  })
+}
+
+test "a length under 1 in a game is refused with the least that's allowed" with scenarios {
+  arguments = in_a_game("--length", "-l", each(under_one))
+  with_tool(() => {
+    told = run_command(arguments).stderr
+    expect told.contains("has to be at least 1 ") or told.contains("has to be from 1 to 60 ")
+  })
+}
