@@ -70,6 +70,8 @@
   game's by the next game.
 - A game's buttons are in a strip below the table, so its pictures are a little taller. Each button
   has a place of its own, so the second half of a double click lands on nothing.
+- In a game, a length over 60 is refused with a game's limit however large it is, and any `--pause`
+  is refused as a pause, whatever its value.
 - A game's seed is too large if its last round's would be over 9223372036854775807.
 - A game's files are card.svg, and round-N.svg and round-N-xray.svg for N from 1 to 12. Any other
   name, such as round-13.svg or round-01.svg, is left alone.

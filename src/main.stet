@@ -10,6 +10,7 @@ import ./report
 
 const most_cups = 50
 const most_seconds = 600
+const most_seconds_in_game = 60
 const usual_pause = 10
 
 // These aren't u32s, since a negative number would then be refused with advice to try 0.
@@ -37,7 +38,7 @@ data Options {
   answer: Bool,                // also print the moves and the answer
 }
   where rounds is none or keys <= 5, "--keys must be at most 5 in a game",
-    rounds is none or length <= 60, "--length must be at most 60 in a game",
+    rounds is none or length <= most_seconds_in_game, "--length must be at most 60 in a game",
     rounds is none or pause is none, "--pause can't be used with --rounds",
     final is none or (rounds else 1) >= 2, "--final needs a game of at least 2 --rounds",
     (final else difficulty) >= difficulty, "--final can't be lower than --difficulty",
@@ -251,17 +252,30 @@ fn remove_drafts(folder: Path) {
   io.remove(xray_draft(folder), durable: false)
 }
 
-// Of a number that's too long for an Int, cli only says that it's out of range.
+// cli checks each number alone, against a lone round's limits, before it looks at a game's. And of
+// a number that's too long for an Int, it only says that it's out of range.
 fn with_limits(mistake: cli.Error) -> cli.Error {
-  if not "{mistake}".contains("is out of range") { return mistake }
-  (least, most) = match "{mistake.name}" {
-    "--cups" => (2, most_cups)
-    "--length" | "--pause" => (1, most_seconds)
-    "--rounds" => (1, most_rounds)
+  is_for_game = Env.args().any(argument => argument.cut('=').0 == "--rounds")
+  message: LogLine = match "{mistake.name}" {
+    "--pause" if is_for_game => "--pause can't be used with --rounds"
+    "--length" if is_for_game and is_too_long(mistake) => "--length must be at most 60 in a game"
+    _ if not "{mistake}".contains("is out of range") => return mistake
+    "--cups" => "--cups has to be from 2 to {most_cups}"
+    "--length" if is_for_game => "--length has to be from 1 to {most_seconds_in_game}"
+    "--length" | "--pause" => "{mistake.name} has to be from 1 to {most_seconds}"
+    "--rounds" => "--rounds has to be from 1 to {most_rounds}"
     else => return mistake
   }
 
-  cli.invalid("hidden-key", "{mistake.name} has to be from {least} to {most}")
+  cli.invalid("hidden-key", message)
+}
+
+// Whether the --length that cli refused is a positive number, which can then only be too large.
+fn is_too_long(mistake: cli.Error) -> Bool {
+  if mistake.reason is not :invalid | :bad_number { return false }
+  argument = Env.args()[mistake.position else panic("cli says where a bad value is")]
+  digits = argument.trim_prefix("--length=").trim_prefix("-l").trim_prefix("+").bytes
+  digits.all(digit => digit.is_digit()) and digits.any(digit => digit != '0')
 }
 
 fn main() -> u8 {

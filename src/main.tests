@@ -862,6 +862,7 @@ const over_sixty: List<Text> = [
   "+601",
   "9223372036854775807",
   "9223372036854775808",
+  "+9223372036854775808",
   "5".repeat(400),
 ]
 
@@ -897,5 +898,14 @@ test "a length under 1 in a game is refused with the least that's allowed" with 
   with_tool(() => {
     told = run_command(arguments).stderr
     expect told.contains("has to be at least 1 ") or told.contains("has to be from 1 to 60 ")
+  })
+}
+
+test "a length in a game that isn't a number isn't said to be too long" with scenarios {
+  length = each("", "''", "ten", "70.5", "-l70")
+  with_tool(() => {
+    result = run_command("--rounds 2 --length {length}")
+    expect result.exit_code == 2 and result.stderr.contains("--length")
+    expect not result.stderr.contains("at most")
   })
 }
