@@ -1,12 +1,7 @@
 # Notes
 
 ## Open questions about the spec
-- **What should `--peek` do when a key wouldn't change places after the peek?** Its ticket asks for
-  the moves that the seed makes without it, but a peek shows every key, so rule 10 then needs each to
-  move in the second half. On just the seeds where one doesn't, rule 10 wins: the search goes on to
-  another round, and says so. That's under 1 seed in 100 with the default options, about 1 in 5 for 9
-  cups and 3 keys at difficulty 2, and most seeds for 12 cups, 5 keys and 10 seconds at difficulty 1.
-  Refusing them would refuse most long, easy games, and an earlier peek could come before any move.
+None.
 
 ## Rules that must always hold
 1. Each key is under exactly one cup, or I can see it passing between two. Two keys never share a cup.
@@ -22,7 +17,7 @@
 11. The puzzle never shows its seed, and nor does any picture of a game.
 12. No puzzle in a game starts, or shows its answer, until I click for it.
 13. Every round of a game is as fair as a lone round, since it's the very round that its options,
-    level and seed make alone.
+    level and own seed make alone.
 14. My folder never mixes two games.
 15. A refusal, a full disk or a read-only picture leaves my old game whole.
 16. A game and a lone round leave each other's files alone.
