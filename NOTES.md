@@ -55,8 +55,8 @@ None.
 - Keys are lettered from A. Their colors repeat after seven.
 - The last headline lists the answer for up to five keys. With more, the lifted cups show it.
 - A headline that's too long for the picture is set in smaller letters.
-- A read-only picture isn't replaced, nor is a file that can't be read to see whose it is. To replace a
-  round, the disk needs room for both at once.
+- A read-only picture isn't replaced, nor is a file that can't be read to see whose it is. To
+  replace a round, the disk needs room for both at once.
 - A file whose first line is too long to read within the run's 8 seconds counts as mine.
 - A picture keeps the permissions of the one that it replaces. A link of that name is replaced, or
   refused if it leads out of the folder. What it leads to is left alone.

@@ -52,7 +52,7 @@ or up to about 10 for an easy round with dozens of keys. A slow machine may also
 very large round. It exits with 2 for a wrong option, and with 3 if it can't write, or if the folder
 is still busy with another run after 8 seconds.
 
-**`--out` can't go through a link that leads out of the folder you're in,** since the program isn't
+**`--out` can't use a link in the folder you're in that leads out of it,** since the program isn't
 allowed to follow one. If party is a link to ../usb, then `--out party` and `--out party/game` exit
 with 3 and say so. Give the real path, as in `--out ../usb`.
 
@@ -83,7 +83,7 @@ Print **card.svg** for each guest, on A4. Then open **round-1.svg** in a browser
 Other clicks do nothing, and reloading a puzzle returns to Start. You can move the folder, so long as
 the files stay together and keep their names.
 
-A new game replaces the one in its folder, and removes its extra rounds. Other files stay. A game is
+A new game replaces the one in its folder, and removes its extra rounds. Your files stay. A game is
 made or refused within 10 seconds, and the largest usually takes about one. The exit codes are a lone
 round's, and a refusal names the first round that couldn't be made. A refusal, a full disk or a
 read-only picture leaves the old game whole. A kill, a power cut or a disk error may leave pictures
@@ -111,13 +111,13 @@ need about twice the length to have a peek.
 ## Your own files
 
 A round or a game replaces or removes an ordinary file only if it's the program's own, which means
-that its second line begins `<title>Follow the Hidden Key`, as all its pictures' do. If any other file
-is in the way, such as a card.svg that you drew, the command names it, exits with 3 and leaves the
-folder as it was. Files that the run wouldn't touch never stop it.
+that its second line begins `<title>Follow the Hidden Key`, as all its pictures' do. If any other
+file is in the way, such as a card.svg that you drew, the command names it, exits with 3 and leaves
+the folder as it was. Files that the run wouldn't touch never stop it.
 
-**A picture that you've edited may still be replaced,** since it probably still has that line. To keep
-one, give it another name. The rule doesn't cover a link with a picture's name, or the program's
-hidden drafts, such as .card.svg.draft.
+**A picture that you've edited may still be replaced,** since it probably still has that line. To
+keep one, move it to another folder. The rule doesn't cover a link with a picture's name, or the
+program's hidden drafts, such as .card.svg.draft.
 
 ## How sure it is
 
@@ -159,7 +159,14 @@ Dropping a `/` or a `/.` from the end of `--out` is only tested too.
 - A game's puzzles and X-rays are drawn without the seed. That the card is too is only tested.
 - Its pictures are all that's saved, and they go to `--out` if it's given. All are written in full,
   as drafts, before the old game is touched. Then all of the old game is removed, before any new
-  picture appears. Nothing is removed but drafts and files with a game's names, whoever made them.
+  picture appears. Nothing is removed but drafts and files with a game's names.
+
+**Proved of saving,** for a round or a game:
+- Every picture's name that it replaces or removes is checked first, before any file is changed. An
+  ordinary file passes only if it was found to be the program's own. Reading its second line is only
+  tested, and a file that you put there during the save itself may be missed.
+- A run sets one deadline, and never asks to wait for a busy folder past it. That it comes 8 seconds
+  after the search begins is only tested.
 
 **Checked on every run,** with a proof that no round can skip the checks:
 - The keys start under different cups, and each handoff takes a key to an empty cup.
@@ -193,7 +200,9 @@ Dropping a `/` or a `/.` from the end of `--out` is only tested too.
 - test/folders.py spells `--out` in hundreds of ways, with dots, slashes and links. The pictures have
   to be in the folder that it names, unless a link bars the way.
 - test/run.sh times the largest round and the largest game, and tests with a slow clock check that a
-  search gives up within 10 seconds.
+  search gives up within 10 seconds. Others check that a wait for a busy folder does.
+- Tests fill a folder with your files, under every name. Each has to be kept, and a run has to be
+  refused, with nothing changed, just when one is in its way.
 - A test compares rounds with and without a peek, which may differ only if a key would stand still.
 - Other tests check that an ordinary request can be met, that cups move only with their neighbors,
   and that a failing disk, a power cut or a second run never leaves a puzzle beside another round's
