@@ -79,6 +79,44 @@ test "a seed that a host has kept still makes its round" with scenarios {
   })
 }
 
+test "the answer sheet follows every key, even once their colors repeat" with scenarios {
+  with_tool(() => {
+    result = run_command("--cups 9 --keys 8 --length 6 --difficulty 6 --seed -5 --answer")
+    expect result.exit_code == 0 and result.stdout == """
+      9 cups, 8 keys, 20 moves in 6 seconds, seed -5
+      Difficulty 5.9
+        speed 5.6: a key's cup covers 4.0 cup sizes a second
+        closeness 6.3: decoys pass 0.24 of a cup size from it
+
+      The gold key A starts under cup 3.
+      The blue key B starts under cup 7.
+      The pink key C starts under cup 1.
+      The white key D starts under cup 8.
+      The orange key E starts under cup 9.
+      The lime key F starts under cup 5.
+      The violet key G starts under cup 4.
+      The gold key H starts under cup 6.
+         0.0 s  feint 2 and 6, feint 4 and 5, feint 9 and 8
+         0.7 s  swap 7 and 2, turn 3 to 8 to 4, swap 1 and 6
+         1.5 s  swap 5 and 9, swap 2 and 3, swap 8 and 4
+         2.2 s  hand off from 3 to 7
+         3.0 s  swap 1 and 6, feint 7 and 3
+         3.7 s  swap 5 and 4, swap 9 and 8
+         4.4 s  swap 2 and 3, swap 6 and 1, swap 7 and 8
+         5.3 s  turn 4 to 3 to 8, swap 9 and 5, feint 6 and 7
+      The gold key A ends under cup 9.
+      The blue key B ends under cup 4.
+      The pink key C ends under cup 6.
+      The white key D ends under cup 5.
+      The orange key E ends under cup 3.
+      The lime key F ends under cup 7.
+      The violet key G ends under cup 8.
+      The gold key H ends under cup 1.
+
+      """
+  })
+}
+
 table Mistake | arguments: Str                      | message: Str {
   one_cup     | "-c 1"                              | "has to be at least 2"
   minus_cups  | "-c -1"                             | "has to be at least 2"
@@ -114,7 +152,7 @@ test "a wrong option is refused" with scenarios {
   with_tool(() => {
     result = run_command(mistake.arguments)
     expect result.exit_code == 2 and result.stdout == ""
-    expect result.stderr.contains(mistake.message)
+    expect result.stderr.contains(mistake.message) and all_files().is_empty()
   })
 }
 
@@ -175,12 +213,12 @@ test "the pause is 10 seconds unless it's given" with scenarios {
 
 test "a round that can't be made is refused" with scenarios {
   with_tool(() => {
-    expect run_command("-c 9 -k 9 -l 1 -d 1") == CommandResult {
+    expect run_command("-c 9 -k 9 -l 1 -d 1" + each("", " -s 1")) == CommandResult {
       exit_code: 1,
       stderr: "hidden-key: found no fair round of that difficulty in so short a time, so try a greater --length\n",
     }
 
-    expect read_file("puzzle.svg") is none
+    expect all_files().is_empty()
   })
 }
 
@@ -669,6 +707,35 @@ test "the host is told when a peek needs another round" with scenarios {
   })
 }
 
+test "a seed repeats the round that stands in for its usual one" with scenarios {
+  with_tool(() => {
+    result = run_command("--peek --difficulty 2 --seed 1 --answer")
+    expect result.exit_code == 0 and result.stderr.contains("peek")
+    expect result.stdout == """
+      5 cups, 1 key, 11 moves in 15 seconds, seed 1
+      Difficulty 2.0
+        speed 2.5: a key's cup covers 2.5 cup sizes a second
+        closeness 1.6: decoys pass 0.43 of a cup size from it
+
+      The gold key A starts under cup 2.
+         0.0 s  swap 3 and 2
+         1.4 s  swap 5 and 3
+         2.8 s  swap 1 and 2
+         4.3 s  hand off from 5 to 2
+         5.5 s  feint 4 and 2
+         6.8 s  feint 3 and 5
+         8.2 s  peek
+         8.2 s  turn 1 to 4 to 2
+         9.3 s  feint 3 and 2
+        10.8 s  swap 5 and 4
+        12.3 s  swap 1 and 2
+        13.8 s  turn 3 to 2 to 5
+      The gold key A ends under cup 5.
+
+      """
+  })
+}
+
 const drawing = """
   <svg xmlns='http://www.w3.org/2000/svg'>
   <title>My own drawing</title>
@@ -692,6 +759,43 @@ test "the host's drawing is neither replaced nor removed" with scenarios {
     result = run_command(arguments)
     expect result.exit_code == 3 and result.stdout == "" and result.stderr.contains(path)
     expect read_file(path) == drawing and all_files() == before
+  })
+}
+
+test "a folder with a picture's name stops a save, and nothing changes" with scenarios {
+  (arguments, name) = each(("--rounds 2 --seed 1", "round-9.svg"), ("--seed 1", "xray.svg"))
+  with_tool(() => {
+    write_file("{name}/guests.txt", "twelve guests\n")
+    before = all_files()
+    result = run_command(arguments)
+    expect result.exit_code == 3 and result.stdout == "" and result.stderr.contains(name)
+    expect all_files() == before
+  })
+}
+
+test "a game replaces or removes edited pictures, and keeps a file of another name" with scenarios {
+  edited = """
+    <svg xmlns='http://www.w3.org/2000/svg'>
+    <title>Follow the Hidden Key, edited by me</title>
+    </svg>
+
+    """
+
+  with_tool(() => {
+    write_file("party/card.svg", edited)
+    write_file("party/round-5.svg", edited)
+    write_file("party/round-13.svg", "mine\n")
+    expect run_command("--rounds 2 --seed 9223372036853775807 --out party") == CommandResult {
+      stdout: """
+        Game of 2 rounds: 5 cups, 1 key, 15 seconds each, seed 9223372036853775807
+        Round 1: difficulty 5.0, 17 moves
+        Round 2: difficulty 4.9, 18 moves
+
+        """,
+    }
+
+    expect (read_file("party/card.svg") else "").contains("One point for each key you find")
+    expect read_file("party/round-5.svg") is none and read_file("party/round-13.svg") == "mine\n"
   })
 }
 
