@@ -2,11 +2,11 @@ import cli
 import io
 import ./composer { Difficulty, Puzzle, Request, TooSlow, compose, deadline_from_now }
 import ./game { Plan, can_count_on, compose_game, most_rounds }
-import ./game_files { draw_game, save_game }
 import ./out_folder { folder_named, has_empty_ending, is_behind_link }
+import ./picture_files { draw_game, draw_round }
 import ./pictures
-import ./protection { check_not_protected }
 import ./report
+import ./saving { save }
 
 const most_cups = 50
 const most_seconds = 600
@@ -133,7 +133,7 @@ claim before report.game_summary(puzzles) { is_the_game(puzzles) }
 claim before report.game_answer_sheets(puzzles) { is_the_game(puzzles) }
 
 // Those pictures are all that it saves, and they go where the host asked.
-claim never uses files except [save_pictures, save_game, is_behind_link]
+claim never uses files except [save, is_behind_link]
 
 spec fn is_out(folder: Path, options: Options) -> Bool {
   if options.out is some(out) {
@@ -141,23 +141,23 @@ spec fn is_out(folder: Path, options: Options) -> Bool {
   }
 }
 
-claim before save_pictures(_, puzzle_svg, xray_svg, _) {
-  (any pictures.puzzle_svg(_, _) returned drawn { puzzle_svg == drawn })
-    and any pictures.xray_svg(_) returned drawn { xray_svg == drawn }
-}
-
-claim before save_pictures(folder, _, _, _) {
+claim before save(folder, _, _, _) {
   any cli.read<Options>(_, _, _, _, _) returned options { is_out(folder, options) }
 }
 
-claim before save_game(folder, saved, _) {
-  (any draw_game(_, _) returned drawn { identical(saved, drawn[..]) })
-    and any cli.read<Options>(_, _, _, _, _) returned options { is_out(folder, options) }
+claim before save(_, kind, saved, _) {
+  match kind {
+    :round => saved is [puzzle, xray]
+      and puzzle.name == "puzzle.svg"
+      and xray.name == "xray.svg"
+      and (any pictures.puzzle_svg(_, _) returned drawn { puzzle.svg == drawn })
+      and any pictures.xray_svg(_) returned drawn { xray.svg == drawn }
+    :game => any draw_game(_, _) returned drawn { identical(saved, drawn[..]) }
+  }
 }
 
 // A run saves a lone round or a game, and never both.
-claim before save_pictures(_, _, _, _) { not is_game() }
-claim before save_game(_, _, _) { is_game() }
+claim before save(_, kind, _, _) { (kind == :game) == is_game() }
 
 // A run has one deadline, so the search's time counts too. It waits for no lock beyond that.
 claim before deadline_from_now() { not deadline_from_now called }
@@ -166,90 +166,6 @@ claim before io.lock(_, wait, _) {
   any deadline_from_now() returned deadline {
     last Clock.monotonic() returned now and wait <= max(deadline - now, 0s)
   }
-}
-
-fn puzzle_file(folder: Path) -> Path { "{folder}/puzzle.svg" }
-fn xray_file(folder: Path) -> Path { "{folder}/xray.svg" }
-
-// Where each picture is written, before it takes its name.
-fn puzzle_draft(folder: Path) -> Path { "{folder}/.puzzle.svg.draft" }
-fn xray_draft(folder: Path) -> Path { "{folder}/.xray.svg.draft" }
-
-// If either picture can't be written, the folder keeps the round that it had. However this is
-// interrupted, it never leaves a puzzle beside another round's X-ray. It waits for another run
-// until `deadline`.
-fn save_pictures(folder: Path, puzzle_svg: Str, xray_svg: Str, deadline: MonotonicTime) {
-  claim never uses files except [
-    files.read,
-    io.make_folders,
-    io.lock,
-    io.open_to_write,
-    io.stage,
-    io.remove,
-    io.rename,
-  ]
-
-  claim before io.open_to_write(_, creates, _) { not creates }
-  claim before io.stage(path, contents, draft, _) {
-    (path == puzzle_file(folder) and contents == puzzle_svg.bytes and draft == puzzle_draft(folder))
-      or (path == xray_file(folder) and contents == xray_svg.bytes and draft == xray_draft(folder))
-  }
-
-  // A picture's name is checked before it's touched, and a refusal comes before any change.
-  claim before io.remove(path, _) {
-    path == puzzle_draft(folder)
-      or path == xray_draft(folder)
-      or check_not_protected(path, _) returned _
-  }
-
-  claim before io.rename(_, to, _) { check_not_protected(to, _) returned _ }
-  claim before check_not_protected(_, _) { not io.remove called and not io.stage called }
-
-  // Nothing of the old round is lost until all of the new one has been written.
-  claim before io.remove(path, is_durable) {
-    path == puzzle_draft(folder)
-      or path == xray_draft(folder)
-      or (path == xray_file(folder)
-        and is_durable
-        and io.stage(puzzle_file(folder), _, _, true) returned _
-        and io.stage(xray_file(folder), _, _, true) returned _
-        and not io.rename called)
-  }
-
-  // The old X-ray is gone before the puzzle changes, and the new one comes only after it has.
-  claim before io.rename(from, to, is_durable) {
-    is_durable
-      and if io.rename called {
-        io.rename returned _ and from == xray_draft(folder) and to == xray_file(folder)
-      } else {
-        io.remove(xray_file(folder), _) returned _
-          and from == puzzle_draft(folder)
-          and to == puzzle_file(folder)
-      }
-  }
-
-  claim if succeeds { io.rename(_, xray_file(folder), _) returned _ }
-
-  io.make_folders(folder)
-  _lock = io.lock("{folder}/", wait: max(deadline - Clock.monotonic(), 0s))
-  check_not_protected(puzzle_file(folder), deadline)
-  check_not_protected(xray_file(folder), deadline)
-  remove_drafts(folder)  // A run that was killed may have left them.
-  {
-    io.stage(puzzle_file(folder), puzzle_svg, at: puzzle_draft(folder))
-    io.stage(xray_file(folder), xray_svg, at: xray_draft(folder))
-    io.remove(xray_file(folder))
-    io.rename(puzzle_draft(folder), puzzle_file(folder))
-    io.rename(xray_draft(folder), xray_file(folder))
-  } catch e {
-    remove_drafts(folder) catch _ {}  // The first failure is the one to report.
-    fail e
-  }
-}
-
-fn remove_drafts(folder: Path) {
-  io.remove(puzzle_draft(folder), durable: false)
-  io.remove(xray_draft(folder), durable: false)
 }
 
 // cli checks each number alone, against a lone round's limits, before it looks at a game's. And of
@@ -310,12 +226,7 @@ fn make_round(request: Request, seed: Int, pause: Int, folder: Path, tells_answe
     return io.report(1, "hidden-key: {refusal(is_out_of_time: e is TooSlow(_))}")
   }
 
-  save_pictures(
-    folder,
-    pictures.puzzle_svg(puzzle, pause),
-    pictures.xray_svg(puzzle),
-    deadline,
-  ) catch e {
+  save(folder, :round, draw_round(puzzle, pause), deadline) catch e {
     return io.report(3, "hidden-key: {e}")
   }
 
@@ -335,7 +246,7 @@ fn make_game(plan: Plan, folder: Path, tells_answer: Bool) -> u8 {
     return io.report(1, "hidden-key: round {e.round}: {refusal(e.is_out_of_time)}")
   }
 
-  save_game(folder, draw_game(puzzles, plan.first.keys), deadline) catch e {
+  save(folder, :game, draw_game(puzzles, plan.first.keys), deadline) catch e {
     return io.report(3, "hidden-key: {e}")
   }
 

@@ -1,11 +1,9 @@
 // These tests run the real main on a simulated machine.
-import file_details
 import server/scenarios {
   CommandResult, check_concurrent, main_host, read_file, set_disk_fault, run_command, start_command,
   write_file,
 }
-import system { FakeDisk }
-import ./helpers { Occupant, everything_in, mark_of, mode_of, occupy, picture_of }
+import ./helpers { picture_of }
 
 fn with_tool(scene: fn()) { scenarios.run(main, autostart: false, scene) }
 
@@ -272,88 +270,6 @@ test "a failing disk never leaves a puzzle beside another round's X-ray" with sc
     expect saved.0 != "none" and (saved.1 == saved.0 or saved.1 == "none")
     if saved != ("2", "2") { expect result.exit_code == 3 }
   })
-}
-
-fn save_round(folder: Path, puzzle_mark: Str, xray_mark: Str) {
-  save_pictures(folder, picture_of(puzzle_mark), picture_of(xray_mark), deadline_from_now())
-}
-
-fn saved_text(file: Path) -> Text {
-  mark_of(io.read_text(file)) catch io.Error { reason: :missing, .. } { "none" }
-}
-
-test "a power cut never leaves a puzzle beside another round's X-ray"
-    with Fs, Disk, FileInfo, FileControl = FakeDisk.new() {
-  save_round("party", "old puzzle", "old X-ray")
-
-  changes = each(0..=30)
-  Disk.power_loss_after = changes
-  var is_saved = true
-  save_round("party", "new puzzle", "new X-ray") catch _ { is_saved = false }
-  Disk.restart(each(0..10))
-
-  if changes == 0 { expect not is_saved }
-  if changes == 30 { expect is_saved }
-  match (saved_text("party/puzzle.svg"), saved_text("party/xray.svg")) {
-    ("new puzzle", "new X-ray") => {}
-    (puzzle, xray) => {
-      expect not is_saved
-      expect (puzzle, xray) is ("old puzzle", "old X-ray" | "none") | ("new puzzle", "none")
-    }
-  }
-
-  // The next run isn't put off by what was left, and clears it away.
-  save_round("party", "next puzzle", "next X-ray")
-  expect io.list_names("party") == ["puzzle.svg", "xray.svg"]
-}
-
-test "a full disk leaves the earlier round's X-ray"
-    with Fs, Disk, FileInfo, FileControl = FakeDisk.new() {
-  save_round("party", "old puzzle", "old X-ray")
-  Fs.free_bytes = 0
-  expect save_round("party", "a longer puzzle", "new X-ray") fails io.Error { reason: :full, .. }
-  expect saved_text("party/xray.svg") == "old X-ray"
-}
-
-test "an X-ray that guests can't read stays that way"
-    with Fs, Disk, FileInfo, FileControl = FakeDisk.new() {
-  save_round("party", "old puzzle", "old X-ray")
-  file_details.chmod("party/xray.svg", 0o600)
-  save_round("party", "new puzzle", "new X-ray")
-  expect mode_of("party/xray.svg") == 0o600
-}
-
-test "saving over links doesn't mix two rounds in the folder that they lead to"
-    with Fs, Disk, FileInfo, FileControl = FakeDisk.new() {
-  save_round("party", "old puzzle", "old X-ray")
-  file_details.make_symlink("party/puzzle.svg", at: "puzzle.svg")
-  file_details.make_symlink("party/xray.svg", at: "xray.svg")
-  save_round(".", "new puzzle", "new X-ray")
-  pair = (saved_text("party/puzzle.svg"), saved_text("party/xray.svg"))
-  expect pair is ("old puzzle", "old X-ray") | ("new puzzle", "new X-ray")
-}
-
-test "a save changes just the two pictures' contents, or is refused and changes nothing"
-    with Fs, Disk, FileInfo, FileControl = FakeDisk.new() {
-  (at_puzzle, at_xray) = (each(Occupant.all), each(Occupant.all))
-  occupy("puzzle.svg", at_puzzle)
-  occupy("xray.svg", at_xray)
-  var expected = everything_in(".")
-
-  // There's room for neither picture, for one, or for both.
-  (puzzle, xray) = ("p".repeat(10_000), "x".repeat(10_000))
-  room = each(0, 15_000, 25_000)
-  Fs.free_bytes = room
-  var is_saved = true
-  save_pictures(".", puzzle, xray, deadline_from_now()) catch _ { is_saved = false }
-
-  if is_saved {
-    expected["puzzle.svg"] = (if at_puzzle is :private { 0o600 } else { 0o644 }, puzzle)
-    expected["xray.svg"] = (if at_xray is :private { 0o600 } else { 0o644 }, xray)
-  }
-
-  expect everything_in(".") == expected
-  expect is_saved == (at_puzzle.can_be_replaced and at_xray.can_be_replaced and room > 20_000)
 }
 
 test "a game's summary has a line for each round" with scenarios {
