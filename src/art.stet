@@ -2,7 +2,7 @@
 import ./geometry { Point, cup_size }
 import ./keys
 import ./stage { Stage, leeway }
-import ./svg { Time, placed }
+import ./svg { Time, first_lines, placed }
 
 const width = 1280
 const height = 720
@@ -128,7 +128,7 @@ fn scale_to_fit(corner: Point) -> F64 {
 
 // `on_table` is in the stage's coordinates, and `captions` and `controls` are in the picture's.
 pub fn document(
-  title: Str,
+  subtitle: Str?,
   cup_drawing: Str,
   stage: Stage,
   on_table: Str,
@@ -144,9 +144,10 @@ pub fn document(
     none => (height, "")
   }
 
+  attributes = "viewBox='0 0 {width} {full_height}' style='background:#17131f' "
+    + "font-family='Verdana, DejaVu Sans, sans-serif' font-weight='bold' text-anchor='middle'"
   """
-    <svg xmlns='http://www.w3.org/2000/svg' viewBox='0 0 {width} {full_height}' style='background:#17131f' font-family='Verdana, DejaVu Sans, sans-serif' font-weight='bold' text-anchor='middle'>
-    <title>{title}</title>
+    {first_lines(attributes, subtitle)}
     <defs>
     {paints}
     <g id='cup'>

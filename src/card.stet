@@ -1,5 +1,6 @@
 // The card that each guest fills in. It's measured in millimeters, for a page of A4.
 import ./keys
+import ./svg { first_lines }
 
 const page_width = 210
 const page_height = 297
@@ -11,10 +12,13 @@ const row_height = 14
 
 // This isn't told the seed, or anything else that could give a round away.
 pub fn card_svg(rounds: Int, key_count: Int) -> Text {
+  attributes = "width='{page_width}mm' height='{page_height}mm' "
+    + "viewBox='0 0 {page_width} {page_height}' "
+    + "font-family='Verdana, DejaVu Sans, sans-serif' text-anchor='middle'"
+
   // The page has no margin of its own, or a browser would spill the card onto a second one.
   """
-    <svg xmlns='http://www.w3.org/2000/svg' width='{page_width}mm' height='{page_height}mm' viewBox='0 0 {page_width} {page_height}' font-family='Verdana, DejaVu Sans, sans-serif' text-anchor='middle'>
-    <title>Follow the Hidden Key: card</title>
+    {first_lines(attributes, subtitle: "card")}
     <style>@page\{size:A4;margin:0}</style>
     <rect width='{page_width}' height='{page_height}' fill='#fff'/>
     {heading()}{grid(rounds, key_count)}</svg>

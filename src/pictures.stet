@@ -135,7 +135,7 @@ fn draw_puzzle(round: Round, score: Score, schedule: Schedule, asking: Str, stri
     + asking
     + shown_from(schedule.lifted(), art.headline(answer(round)))
     + art.footnote("Follow the Hidden Key · {label(score)}")
-  art.document("Follow the Hidden Key", art.solid_cup, round.stage, on_table, captions, strip)
+  art.document(subtitle: none, art.solid_cup, round.stage, on_table, captions, strip)
 }
 
 // With the program, the seed gives the answer. So a round's puzzle is the same whatever its seed.
@@ -172,14 +172,7 @@ fn draw_xray(round: Round, schedule: Schedule, details: Str, strip: Str?) -> Tex
     + commentary(round, schedule)
     + shown_from(schedule.rest, art.headline(answer(round)))
     + art.footnote("X-ray replay · {details}")
-  art.document(
-    "Follow the Hidden Key: X-ray",
-    art.glass_cup,
-    round.stage,
-    on_table,
-    captions,
-    strip,
-  )
+  art.document(subtitle: "X-ray", art.glass_cup, round.stage, on_table, captions, strip)
 }
 
 // Once the cups are down again, the picture's opening headline is back until `end`.

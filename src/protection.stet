@@ -1,8 +1,6 @@
 // Keeps a save from losing a file of the host's, or a picture that she has made read-only.
 import io
-
-// Every picture's second line begins with this.
-const title = "<title>Follow the Hidden Key"
+import ./svg { signature }
 
 // An ordinary file that isn't one of this program's pictures has a name that the save needs.
 pub data NotOurs { path: Text }
@@ -36,7 +34,8 @@ fn is_our_picture(path: Path, deadline: MonotonicTime) -> Bool {
     start = at
     chunk = file.next_at(edit at) else return false
     if chunk.find('\n') is some(end) {
-      return file.read_exact(start + end + 1, title.size) is some(found) and found == title.bytes
+      second_line = file.read_exact(start + end + 1, signature.size)
+      return second_line is some(found) and found == signature.bytes
     }
 
     if Clock.monotonic() > deadline { return false }

@@ -1,4 +1,4 @@
-// The pieces of SVG animation that the pictures are built from. Lengths are in milliseconds.
+// The pieces of SVG that the pictures are built from. Lengths are in milliseconds.
 //
 // This builds Text, because Html allows no values in an animation's attributes. Nothing needs
 // escaping, since only numbers and the program's own words go in.
@@ -6,6 +6,16 @@ import ./geometry { Point }
 import ./motion { ticks_per_second }
 
 pub const tick_ms = 1000 / ticks_per_second
+
+// Every picture's second line begins with this, which is how protection.stet tells them from the
+// host's own files. If it changed, the pictures that were saved before could no longer be replaced.
+pub const signature = "<title>Follow the Hidden Key"
+
+// The first two lines of every picture. `attributes` has to fit on the first.
+pub fn first_lines(attributes: Str, subtitle: Str?) -> Text {
+  ending = if subtitle is some(words) { ": {words}" } else { "" }
+  "<svg xmlns='http://www.w3.org/2000/svg' {attributes}>\n{signature}{ending}</title>"
+}
 
 // What a time counts from: the picture being opened, or a click on that cue's `cue_button`.
 pub type Cue = opening | start | reveal
