@@ -2,6 +2,8 @@
 import ./composer { Difficulty, Puzzle, Request, TooShort, TooSlow, compose }
 
 pub const most_rounds = 12
+pub const most_keys_in_game = 5
+pub const most_seconds_in_game = 60
 
 // From one round's seed to the next one's.
 const seed_step = 1_000_000

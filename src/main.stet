@@ -1,61 +1,15 @@
 import cli
 import io
-import ./composer { Difficulty, Puzzle, Request, TooSlow, compose, deadline_from_now }
-import ./game { Plan, can_count_on, compose_game, most_rounds }
+import ./composer { Puzzle, Request, TooSlow, compose, deadline_from_now }
+import ./game { Plan, compose_game }
+import ./options { Options, read_options }
 import ./out_folder { folder_named, has_empty_ending, is_behind_link }
 import ./picture_files { draw_game, draw_round }
 import ./pictures
 import ./report
 import ./saving { save }
 
-const most_cups = 50
-const most_seconds = 600
-const most_seconds_in_game = 60
 const usual_pause = 10
-
-// These aren't u32s, since a negative number would then be refused with advice to try 0.
-type Count = Int where it >= 1, "has to be at least 1"
-type Seconds = Count where it <= most_seconds
-type Several = Int where it >= 2, "has to be at least 2"
-type Cups = Several where it <= most_cups
-type Rounds = Count where it <= most_rounds
-
-// Makes a round of Follow the Hidden Key, as puzzle.svg and xray.svg.
-// With --rounds it makes a game, of at most 5 keys and 60 seconds a round. That's round-N.svg and
-// round-N-xray.svg for each round, and card.svg to print for the guests. Open round-1.svg in a
-// browser, and click Start, Reveal and Next round when the room is ready.
-data Options {
-  cups: Cups = 5,              // how many cups
-  keys: Count = 1,             // how many keys
-  length: Seconds = 15,        // how long the cups are shuffled for
-  difficulty: Difficulty = 5,  // from 1, slow and wide, to 10, fast and close
-  rounds: Rounds?,             // make a game of this many rounds
-  final: Difficulty?,          // the difficulty that a game rises to (--difficulty by default)
-  pause: Seconds?,             // how long guests have to guess, if not in a game (10 by default)
-  peek: Bool,                  // lift the cups halfway through, to show the keys again
-  out: cli.File?,              // where to write, in place of this folder
-  seed: Int?,                  // repeats an earlier round or game
-  answer: Bool,                // also print the moves and the answer
-}
-  where rounds is none or keys <= 5, "--keys must be at most 5 in a game",
-    rounds is none or length <= most_seconds_in_game, "--length must be at most 60 in a game",
-    rounds is none or pause is none, "--pause can't be used with --rounds",
-    final is none or (rounds else 1) >= 2, "--final needs a game of at least 2 --rounds",
-    (final else difficulty) >= difficulty, "--final can't be lower than --difficulty",
-    can_count_on(seed else 0, rounds else 1), "--seed is too large to give each round its own",
-    keys <= cups, "there can't be more keys than cups"
-
-Options is cli.Cli {
-  cups as "-c --cups N",
-  keys as "-k --keys N",
-  length as "-l --length SECONDS",
-  difficulty as "-d --difficulty LEVEL",
-  rounds as "--rounds N",
-  final as "--final LEVEL",
-  pause as "-p --pause SECONDS",
-  out as "-o --out FOLDER",
-  seed as "-s --seed N"
-}
 
 spec fn is_asked_for(request: Request, seed: Int, options: Options) -> Bool {
   request.cups == options.cups
@@ -168,34 +122,8 @@ claim before io.lock(_, wait, _) {
   }
 }
 
-// cli checks each number alone, against a lone round's limits, before it looks at a game's. And of
-// a number that's too long for an Int, it only says that it's out of range.
-fn with_limits(mistake: cli.Error) -> cli.Error {
-  is_for_game = Env.args().any(argument => argument.cut('=').0 == "--rounds")
-  message: LogLine = match "{mistake.name}" {
-    "--pause" if is_for_game => "--pause can't be used with --rounds"
-    "--length" if is_for_game and is_too_long(mistake) => "--length must be at most 60 in a game"
-    _ if not "{mistake}".contains("is out of range") => return mistake
-    "--cups" => "--cups has to be from 2 to {most_cups}"
-    "--length" if is_for_game => "--length has to be from 1 to {most_seconds_in_game}"
-    "--length" | "--pause" => "{mistake.name} has to be from 1 to {most_seconds}"
-    "--rounds" => "--rounds has to be from 1 to {most_rounds}"
-    else => return mistake
-  }
-
-  cli.invalid("hidden-key", message)
-}
-
-// Whether the --length that cli refused is a positive number, which can then only be too large.
-fn is_too_long(mistake: cli.Error) -> Bool {
-  if mistake.reason is not :invalid | :bad_number { return false }
-  argument = Env.args()[mistake.position else panic("cli says where a bad value is")]
-  digits = argument.trim_prefix("--length=").trim_prefix("-l").trim_prefix("+").bytes
-  digits.all(digit => digit.is_digit()) and digits.any(digit => digit != '0')
-}
-
 fn main() -> u8 {
-  options = cli.read<Options>("hidden-key") catch e { return cli.report(with_limits(e)) }
+  options = read_options() catch e { return cli.report(e) }
   request = Request {
     cups: options.cups,
     keys: options.keys,
