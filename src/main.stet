@@ -1,3 +1,4 @@
+// The command, which composes a round or a game, saves its pictures and prints its summary.
 import cli
 import io
 import ./composer { Puzzle, Request, TooSlow, compose, deadline_from_now }
@@ -10,6 +11,87 @@ import ./report
 import ./saving { save }
 
 const usual_pause = 10
+
+fn main() -> u8 {
+  options = read_options() catch e { return cli.report(e) }
+  request = Request {
+    cups: options.cups,
+    keys: options.keys,
+    seconds: options.length,
+    difficulty: options.difficulty,
+    has_peek: options.peek,
+  }
+
+  seed = options.seed else Random.below(1_000_000)
+  folder: Path = if options.out is some(out) { folder_named(out) } else { "." }
+  exit_code = if options.rounds is some(rounds) {
+    plan = Plan { first: request, rounds, final: options.final else options.difficulty, seed }
+    make_game(plan, folder, options.answer)
+  } else {
+    make_round(request, seed, options.pause else usual_pause, folder, options.answer)
+  }
+
+  if exit_code == 3 and options.out is some(out) and is_behind_link(out) {
+    Log.line("hidden-key: {folder.display()} is reached through a link, so give its real path")
+  }
+
+  exit_code
+}
+
+fn make_round(request: Request, seed: Int, pause: Int, folder: Path, tells_answer: Bool) -> u8 {
+  deadline = deadline_from_now()
+  puzzle = compose(request, seed, deadline) catch e {
+    return io.report(1, "hidden-key: {refusal(is_out_of_time: e is TooSlow(_))}")
+  }
+
+  save(folder, :round, draw_round(puzzle, pause), deadline) catch e {
+    return io.report(3, "hidden-key: {e}")
+  }
+
+  if puzzle.is_substitute { Log.line("hidden-key: {substitution()}") }
+
+  var text = report.summary(puzzle)
+  if tells_answer {
+    text.add("\n{report.answer_sheet(puzzle.round, puzzle.peek)}")
+  }
+
+  print(text)
+}
+
+fn make_game(plan: Plan, folder: Path, tells_answer: Bool) -> u8 {
+  deadline = deadline_from_now()
+  puzzles = compose_game(plan, deadline) catch e {
+    return io.report(1, "hidden-key: round {e.round}: {refusal(e.is_out_of_time)}")
+  }
+
+  save(folder, :game, draw_game(puzzles, plan.first.keys), deadline) catch e {
+    return io.report(3, "hidden-key: {e}")
+  }
+
+  for n, puzzle in puzzles {
+    if puzzle.is_substitute { Log.line("hidden-key: round {n + 1}: {substitution()}") }
+  }
+
+  var text = report.game_summary(puzzles)
+  if tells_answer { text.add(report.game_answer_sheets(puzzles)) }
+  print(text)
+}
+
+table refusal(is_out_of_time: Bool) -> LogLine {
+  false => "found no fair round of that difficulty in so short a time, so try a greater --length"
+  true  => "took too long to find a fair round, so try another --seed or a smaller round"
+}
+
+fn substitution() -> LogLine {
+  "the peek would give away this seed's usual round, so here's another"
+}
+
+fn print(text: Str) -> u8 {
+  io.write_stdout(text) catch e { return io.report(3, "hidden-key: output was lost: {e}") }
+  0
+}
+
+// The rest of this file is what's proved of a whole run, which Stet accepts only in main's file.
 
 spec fn is_asked_for(request: Request, seed: Int, options: Options) -> Bool {
   request.cups == options.cups
@@ -120,83 +202,4 @@ claim before io.lock(_, wait, _) {
   any deadline_from_now() returned deadline {
     last Clock.monotonic() returned now and wait <= max(deadline - now, 0s)
   }
-}
-
-fn main() -> u8 {
-  options = read_options() catch e { return cli.report(e) }
-  request = Request {
-    cups: options.cups,
-    keys: options.keys,
-    seconds: options.length,
-    difficulty: options.difficulty,
-    has_peek: options.peek,
-  }
-
-  seed = options.seed else Random.below(1_000_000)
-  folder: Path = if options.out is some(out) { folder_named(out) } else { "." }
-  exit_code = if options.rounds is some(rounds) {
-    plan = Plan { first: request, rounds, final: options.final else options.difficulty, seed }
-    make_game(plan, folder, options.answer)
-  } else {
-    make_round(request, seed, options.pause else usual_pause, folder, options.answer)
-  }
-
-  if exit_code == 3 and options.out is some(out) and is_behind_link(out) {
-    Log.line("hidden-key: {folder.display()} is reached through a link, so give its real path")
-  }
-
-  exit_code
-}
-
-fn make_round(request: Request, seed: Int, pause: Int, folder: Path, tells_answer: Bool) -> u8 {
-  deadline = deadline_from_now()
-  puzzle = compose(request, seed, deadline) catch e {
-    return io.report(1, "hidden-key: {refusal(is_out_of_time: e is TooSlow(_))}")
-  }
-
-  save(folder, :round, draw_round(puzzle, pause), deadline) catch e {
-    return io.report(3, "hidden-key: {e}")
-  }
-
-  if puzzle.is_substitute { Log.line("hidden-key: {substitution()}") }
-
-  var text = report.summary(puzzle)
-  if tells_answer {
-    text.add("\n{report.answer_sheet(puzzle.round, puzzle.peek)}")
-  }
-
-  print(text)
-}
-
-fn make_game(plan: Plan, folder: Path, tells_answer: Bool) -> u8 {
-  deadline = deadline_from_now()
-  puzzles = compose_game(plan, deadline) catch e {
-    return io.report(1, "hidden-key: round {e.round}: {refusal(e.is_out_of_time)}")
-  }
-
-  save(folder, :game, draw_game(puzzles, plan.first.keys), deadline) catch e {
-    return io.report(3, "hidden-key: {e}")
-  }
-
-  for n, puzzle in puzzles {
-    if puzzle.is_substitute { Log.line("hidden-key: round {n + 1}: {substitution()}") }
-  }
-
-  var text = report.game_summary(puzzles)
-  if tells_answer { text.add(report.game_answer_sheets(puzzles)) }
-  print(text)
-}
-
-table refusal(is_out_of_time: Bool) -> LogLine {
-  false => "found no fair round of that difficulty in so short a time, so try a greater --length"
-  true  => "took too long to find a fair round, so try another --seed or a smaller round"
-}
-
-fn substitution() -> LogLine {
-  "the peek would give away this seed's usual round, so here's another"
-}
-
-fn print(text: Str) -> u8 {
-  io.write_stdout(text) catch e { return io.report(3, "hidden-key: output was lost: {e}") }
-  0
 }
