@@ -14,9 +14,6 @@ const attempts = 200
 // Far fewer drafts move every key after a peek: about 1 in 30, for the hardest ordinary request.
 const attempts_for_substitute = 1000
 
-// A run has 10 seconds, which also have to cover its last draft and saving the pictures.
-const patience = 8s
-
 pub type Difficulty = Int where 1 <= it <= 10, "has to be from 1 to 10"
 
 pub data Request {
@@ -41,10 +38,7 @@ pub type TooShort {}
 // Time ran out before the attempts did. That takes a very large round and a long run of bad luck.
 pub type TooSlow {}
 
-pub fn deadline_from_now() -> MonotonicTime { Clock.monotonic() + patience }
-
-// A run has one deadline, which its rounds share with each other and with the save.
-pub fn compose(request: Request, seed: Int, shared_deadline: MonotonicTime? = none) -> Puzzle {
+pub fn compose(request: Request, seed: Int, deadline: MonotonicTime) -> Puzzle {
   // These share no limit or check with the code, so that loosening one can't loosen them too.
   claim if succeeds {
     result.round.stage.spots.size == request.cups
@@ -83,7 +77,6 @@ pub fn compose(request: Request, seed: Int, shared_deadline: MonotonicTime? = no
 
   stage = Stage(request.cups)
   target = F64(request.difficulty)
-  deadline = shared_deadline else deadline_from_now()
   var rng = random.new(seed), intensity = target, is_substitute = false
   for attempt in 0..attempts_for_substitute {
     if attempt >= attempts and not is_substitute { break }

@@ -1,8 +1,13 @@
 import clock { FakeClock }
+import ./deadline { deadline_from_now }
 import ./helpers { round_of }
 
 type FewCups = Int where 2 <= it <= 12
 type OrdinarySeconds = Int where 10 <= it <= 15
+
+fn compose_now(request: Request, seed: Int) -> Puzzle {
+  compose(request, seed, deadline_from_now())
+}
 
 test "any ordinary request is met" (
   cups: FewCups,
@@ -12,7 +17,7 @@ test "any ordinary request is met" (
   seed: Int,
 ) {
   request = Request { cups, keys: 1 + Int(keys) % cups, seconds, difficulty }
-  round = compose(request, seed).round
+  round = compose_now(request, seed).round
   expect round.stage.cups() == cups and round.answer().size == request.keys
   expect round.ticks() == seconds * 40
   for key in 0..request.keys { expect moves_to_follow(round, key) >= 1 }
@@ -23,30 +28,30 @@ test "any ordinary request is met" (
 
 test "a harder round is both faster and closer" {
   request = Request { cups: 5, keys: 2, seconds: 20, difficulty: each(1..=8) }
-  easy = compose(request, 7).score
-  hard = compose(Request { ..request, difficulty: request.difficulty + 2 }, 7).score
+  easy = compose_now(request, 7).score
+  hard = compose_now(Request { ..request, difficulty: request.difficulty + 2 }, 7).score
   expect hard.speed > easy.speed and hard.clearance < easy.clearance
 }
 
 test "a seed repeats its round" {
   request = Request { cups: 5, keys: 2, seconds: 10, difficulty: 5 }
-  expect compose(request, 1).round == compose(request, 1).round
-  expect compose(request, 1).round != compose(request, 2).round
+  expect compose_now(request, 1).round == compose_now(request, 1).round
+  expect compose_now(request, 1).round != compose_now(request, 2).round
 }
 
-expect compose(Request { cups: 9, keys: 9, seconds: 1, difficulty: 1 }, 1) fails TooShort {}
+expect compose_now(Request { cups: 9, keys: 9, seconds: 1, difficulty: 1 }, 1) fails TooShort {}
 
 test "however slow the drafts are, the search ends within 10 seconds" with Clock = FakeClock.new() {
   Clock.step = each(50, 400, 1000)  // Each reading is this many milliseconds after the last.
   start = Clock.ms
-  expect compose(Request { cups: 9, keys: 9, seconds: 1, difficulty: 1 }, 1) fails TooSlow {}
+  expect compose_now(Request { cups: 9, keys: 9, seconds: 1, difficulty: 1 }, 1) fails TooSlow {}
   expect 8000 <= Clock.ms - start <= 10_000
 }
 
 test "a slow machine makes the same round" {
   request = Request { cups: 9, keys: 1, seconds: 15, difficulty: 1 }
-  round = compose(request, 24).round
-  with Clock = FakeClock { step: 400 } { expect compose(request, 24).round == round }
+  round = compose_now(request, 24).round
+  with Clock = FakeClock { step: 400 } { expect compose_now(request, 24).round == round }
 }
 
 test "a key that sits still after it was seen is a giveaway" {
@@ -84,13 +89,13 @@ fn moves_to_follow(round: Round, key: Int, peek: Int? = none) -> Int {
 
 test "a round isn't won by looking away after its last handoff" {
   (cups, seed) = each((9, 24), (5, 17))
-  round = compose(Request { cups, keys: 1, seconds: 15, difficulty: 1 }, seed).round
+  round = compose_now(Request { cups, keys: 1, seconds: 15, difficulty: 1 }, seed).round
   expect moves_to_follow(round, 0) >= 1
 }
 
 test "twelve cups for ten seconds can be made at every difficulty" {
   request = Request { cups: 12, keys: each(1, 3, 5), seconds: 10, difficulty: each(1..=10) }
-  round = compose(request, each(0..5)).round
+  round = compose_now(request, each(0..5)).round
   for key in 0..request.keys { expect moves_to_follow(round, key) >= 1 }
 }
 
@@ -98,7 +103,7 @@ test "twelve cups for ten seconds can be made at every difficulty" {
 // seconds once fell between the two.
 test "a short, easy round with few cups can be made" {
   request = Request { cups: each(2, 3), keys: 1, seconds: each(6..10), difficulty: each(1, 2) }
-  expect compose(request, 1).round.ticks() == request.seconds * 40
+  expect compose_now(request, 1).round.ticks() == request.seconds * 40
 }
 
 test "cups that swing too wide would leave the table" {
@@ -130,10 +135,10 @@ test "a peek changes an ordinary round only if it would give a key away" (
   seed: Int,
 ) {
   request = Request { cups, keys: 1 + Int(keys) % min(cups, 5), seconds, difficulty }
-  usual = compose(request, seed)
+  usual = compose_now(request, seed)
   expect usual.peek is none and not usual.is_substitute
 
-  puzzle = compose(Request { ..request, has_peek: true }, seed)
+  puzzle = compose_now(Request { ..request, has_peek: true }, seed)
   expect puzzle.peek == puzzle.round.halfway()
   for key in 0..request.keys { expect moves_to_follow(puzzle.round, key, puzzle.peek) >= 1 }
 
@@ -145,18 +150,18 @@ test "a peek changes an ordinary round only if it would give a key away" (
 
 test "a round isn't won by looking away after its peek" {
   // Without a peek, this seed's key doesn't move in the second half.
-  puzzle = compose(Request { cups: 5, keys: 1, seconds: 15, difficulty: 2, has_peek: true }, 1)
+  puzzle = compose_now(Request { cups: 5, keys: 1, seconds: 15, difficulty: 2, has_peek: true }, 1)
   expect puzzle.is_substitute and moves_to_follow(puzzle.round, 0, puzzle.peek) >= 1
 }
 
 test "an ordinary request with a peek is met, even if that takes over 200 drafts" {
   request = Request { cups: 9, keys: 5, seconds: 10, difficulty: 1, has_peek: true }
-  puzzle = compose(request, each(221, 656, 862, 1191))
+  puzzle = compose_now(request, each(221, 656, 862, 1191))
   for key in 0..5 { expect moves_to_follow(puzzle.round, key, puzzle.peek) >= 1 }
 }
 
 test "a round with no move after its peek is refused" {
   request = Request { cups: 2, keys: 1, seconds: 1, difficulty: 4 }
-  expect compose(request, 1).round.beats.size == 1
-  expect compose(Request { ..request, has_peek: true }, 1) fails TooShort {}
+  expect compose_now(request, 1).round.beats.size == 1
+  expect compose_now(Request { ..request, has_peek: true }, 1) fails TooShort {}
 }

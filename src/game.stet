@@ -104,7 +104,7 @@ pub fn compose_game(plan: Plan, deadline: MonotonicTime) -> List<Puzzle> {
     result.size == plan.rounds and every n in 0..plan.rounds { is_composed(plan, n, result[n]) }
   }
 
-  claim before compose(_, _, given) { given == some(deadline) }
+  claim before compose(_, _, given) { given == deadline }
 
   var puzzles = List<Puzzle>()
   for n in 0..plan.rounds {

@@ -1,5 +1,5 @@
 import clock { FakeClock }
-import ./composer { deadline_from_now }
+import ./deadline { deadline_from_now }
 
 const usual = Request { cups: 5, keys: 2, seconds: 10, difficulty: 1 }
 
@@ -26,7 +26,8 @@ test "each round is the one that its level and seed make alone" {
   puzzles = compose_game(Plan { first, rounds: 3, final: 6, seed }, deadline_from_now())
   expect puzzles.size == 3
   for n, difficulty in [1, 4, 6] {
-    expect puzzles[n] == compose(Request { ..first, difficulty }, seed + 1_000_000 * n)
+    alone = compose(Request { ..first, difficulty }, seed + 1_000_000 * n, deadline_from_now())
+    expect puzzles[n] == alone
   }
 }
 
@@ -41,7 +42,9 @@ test "rounds that are each made in time can't add up to over 10 seconds"
     with Clock = FakeClock.new() {
   Clock.step = 300  // Each draft takes this many milliseconds.
   plan = Plan { first: usual, rounds: 12, final: 1, seed: 1 }
-  for n in 0..12 { _ = compose(usual, plan.seed + 1_000_000 * n) }
+  for n in 0..12 {
+    _ = compose(usual, plan.seed + 1_000_000 * n, deadline_from_now())
+  }
 
   start = Clock.ms
   expect compose_game(plan, deadline_from_now()) fails Unmade { is_out_of_time: true, .. }

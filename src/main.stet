@@ -1,7 +1,8 @@
 // The command, which composes a round or a game, saves its pictures and prints its summary.
 import cli
 import io
-import ./composer { Puzzle, Request, TooSlow, compose, deadline_from_now }
+import ./composer { Puzzle, Request, TooSlow, compose }
+import ./deadline { deadline_from_now }
 import ./game { Plan, compose_game }
 import ./options { Options, read_options }
 import ./out_folder { folder_named, has_empty_ending, is_behind_link }
@@ -197,6 +198,10 @@ claim before save(_, kind, _, _) { (kind == :game) == is_game() }
 
 // A run has one deadline, so the search's time counts too. It waits for no lock beyond that.
 claim before deadline_from_now() { not deadline_from_now called }
+
+claim before compose(_, _, given) {
+  any deadline_from_now() returned deadline { given == deadline }
+}
 
 claim before io.lock(_, wait, _) {
   any deadline_from_now() returned deadline {

@@ -1,5 +1,5 @@
 import system { FakeDisk }
-import ./composer { deadline_from_now }
+import ./deadline { deadline_from_now }
 import ./helpers { picture_of }
 
 with Fs, Disk, FileInfo, FileControl = FakeDisk.new()

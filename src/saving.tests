@@ -1,6 +1,6 @@
 import file_details
 import system { FakeDisk }
-import ./composer { deadline_from_now }
+import ./deadline { deadline_from_now }
 import ./helpers { Occupant, everything_in, mark_of, mode_of, occupy, picture_of }
 
 with Fs, Disk, FileInfo, FileControl = FakeDisk.new()
