@@ -28,7 +28,7 @@ pub data Puzzle {
   round: Round,
   score: Score,
   seed: Int,
-  peek: Int? = none,            // how many beats come before it
+  beats_before_peek: Int? = none,
   is_substitute: Bool = false,  // for the seed's usual round, which the peek would give away
 }
 
@@ -54,18 +54,18 @@ pub fn compose(request: Request, seed: Int, deadline: MonotonicTime) -> Puzzle {
 
   claim if succeeds {
     every key in 0..request.keys {
-      moves_after_it_is_seen(result.round, key, result.peek else 0)
+      moves_after_it_is_seen(result.round, key, result.beats_before_peek else 0)
     }
   }
 
   claim if succeeds {
     every key in 0..request.keys {
-      leaves_where_it_was_seen(result.round, key, result.peek else 0)
+      leaves_where_it_was_seen(result.round, key, result.beats_before_peek else 0)
     }
   }
 
   claim if succeeds {
-    match result.peek {
+    match result.beats_before_peek {
       some(count) =>
         request.has_peek and is_halfway(result.round.beats, count, request.seconds * 40)
       none => not request.has_peek and not result.is_substitute
@@ -88,9 +88,9 @@ pub fn compose(request: Request, seed: Int, deadline: MonotonicTime) -> Puzzle {
 
     score = measure(round) else continue
     if (score.level() - target).abs() <= tolerance and has_no_giveaway(round) {
-      peek: Int? = if request.has_peek { round.halfway() } else { none }
-      if has_no_giveaway(round, shown_at: peek else 0) {
-        return Puzzle { round, score, seed, peek, is_substitute }
+      beats_before_peek: Int? = if request.has_peek { round.halfway() } else { none }
+      if has_no_giveaway(round, beats_before_peek else 0) {
+        return Puzzle { round, score, seed, beats_before_peek, is_substitute }
       }
 
       is_substitute = true
@@ -111,25 +111,25 @@ spec fn documented_level(score: Score) -> F64 {
 }
 
 // The key's cup is in a swap or a turn after the key was last seen.
-spec fn moves_after_it_is_seen(round: Round, key: Int, shown_at: Int) -> Bool {
+spec fn moves_after_it_is_seen(round: Round, key: Int, beats_before_peek: Int) -> Bool {
   any n in 0..round.beats.size {
-    stays_hidden_from(round, n, key, shown_at) and any move in round.beats[n].moves {
+    stays_hidden_from(round, n, key, beats_before_peek) and any move in round.beats[n].moves {
       move is :swap(_, _) | :turn(_, _, _) and move.involves(round.hidings[n][key])
     }
   }
 }
 
 // Whatever the moves are called, a guest who looks away misses the key going somewhere else.
-spec fn leaves_where_it_was_seen(round: Round, key: Int, shown_at: Int) -> Bool {
+spec fn leaves_where_it_was_seen(round: Round, key: Int, beats_before_peek: Int) -> Bool {
   any n in 0..round.beats.size {
-    stays_hidden_from(round, n, key, shown_at)
+    stays_hidden_from(round, n, key, beats_before_peek)
       and round.hidings[n + 1][key] != round.hidings[n][key]
   }
 }
 
-// All the keys are last shown together after `shown_at` beats, which is at the start or in a peek.
-spec fn stays_hidden_from(round: Round, n: Int, key: Int, shown_at: Int) -> Bool {
-  n >= shown_at and every later in n..round.beats.size { not is_lifted(round, later, key) }
+// With no peek, `beats_before_peek` is 0, since all the keys are last shown together at the start.
+spec fn stays_hidden_from(round: Round, n: Int, key: Int, beats_before_peek: Int) -> Bool {
+  n >= beats_before_peek and every later in n..round.beats.size { not is_lifted(round, later, key) }
 }
 
 spec fn is_lifted(round: Round, n: Int, key: Int) -> Bool {
@@ -165,32 +165,32 @@ fn is_inside(track: [Point], corner: Point) -> Bool {
   track.all(at => -leeway <= at.x <= corner.x + leeway and -leeway <= at.y <= corner.y + leeway)
 }
 
-// Whether every key's cup changes places after the key was last seen. All of them are seen after
-// `shown_at` beats.
-fn has_no_giveaway(round: Round, shown_at: Int = 0) -> Bool {
+// Whether every key's cup changes places after the key was last seen. The start shows every key,
+// just as a peek after no beats would.
+fn has_no_giveaway(round: Round, beats_before_peek: Int = 0) -> Bool {
   claim if result {
     every key in 0..round.hidings[0].size {
-      moves_after_it_is_seen(round, key, shown_at)
-        and leaves_where_it_was_seen(round, key, shown_at)
+      moves_after_it_is_seen(round, key, beats_before_peek)
+        and leaves_where_it_was_seen(round, key, beats_before_peek)
     }
   }
 
   for key in 0..round.start().size {
-    if not is_last_move_hidden(round, key, shown_at) { return false }
+    if not is_last_move_hidden(round, key, beats_before_peek) { return false }
   }
 
   true
 }
 
-// Returns false if the key never changes places after `shown_at` beats, or last did so in a
-// handoff.
-fn is_last_move_hidden(round: Round, key: Int, shown_at: Int) -> Bool {
-  require 0 <= key < round.hidings[0].size, shown_at >= 0
+// Returns false if the key never changes places after the peek, or last did so in a handoff.
+fn is_last_move_hidden(round: Round, key: Int, beats_before_peek: Int) -> Bool {
+  require 0 <= key < round.hidings[0].size, beats_before_peek >= 0
   claim if result {
-    moves_after_it_is_seen(round, key, shown_at) and leaves_where_it_was_seen(round, key, shown_at)
+    moves_after_it_is_seen(round, key, beats_before_peek)
+      and leaves_where_it_was_seen(round, key, beats_before_peek)
   }
 
-  for n in reverse shown_at..round.beats.size {
+  for n in reverse beats_before_peek..round.beats.size {
     beat = round.beats[n]
     place = round.hidings[n][key]
     if beat.handoff() is not none and beat.involves(place) { return false }

@@ -73,10 +73,10 @@ test "another key's handoff doesn't show this one" {
 }
 
 // How many swaps and turns the key's cup has been in since the key was last seen.
-fn moves_to_follow(round: Round, key: Int, peek: Int? = none) -> Int {
+fn moves_to_follow(round: Round, key: Int, beats_before_peek: Int? = none) -> Int {
   var count = 0
   for n, beat in round.beats {
-    if peek == n { count = 0 }
+    if beats_before_peek == n { count = 0 }
     match beat.moves.first_where(move => move.involves(round.hidings[n][key])) {
       some(:swap(_, _) | :turn(_, _, _)) => count += 1
       some(:handoff(_, _)) => count = 0
@@ -84,7 +84,7 @@ fn moves_to_follow(round: Round, key: Int, peek: Int? = none) -> Int {
     }
   }
 
-  if peek == round.beats.size { 0 } else { count }
+  if beats_before_peek == round.beats.size { 0 } else { count }
 }
 
 test "a round isn't won by looking away after its last handoff" {
@@ -120,8 +120,8 @@ test "no draft swings too wide, at any intensity that might be tried" (cups: Few
 
 test "a key that sits still after a peek is a giveaway" {
   round = round_of(4, [0, 3], [:swap(0, 1), :swap(3, 2), :swap(1, 0), :feint(2, 3)])
-  expect has_no_giveaway(round, shown_at: 1)
-  expect not has_no_giveaway(round, shown_at: each(2, 3, 4))
+  expect has_no_giveaway(round, beats_before_peek: 1)
+  expect not has_no_giveaway(round, beats_before_peek: each(2, 3, 4))
 
   // A handoff may come after the peek, and shows its key again.
   expect not has_no_giveaway(round_of(4, [0], [:swap(0, 1), :swap(1, 0), :handoff(0, 1)]), 1)
@@ -136,28 +136,32 @@ test "a peek changes an ordinary round only if it would give a key away" (
 ) {
   request = Request { cups, keys: 1 + Int(keys) % min(cups, 5), seconds, difficulty }
   usual = compose_now(request, seed)
-  expect usual.peek is none and not usual.is_substitute
+  expect usual.beats_before_peek is none and not usual.is_substitute
 
   puzzle = compose_now(Request { ..request, has_peek: true }, seed)
-  expect puzzle.peek == puzzle.round.halfway()
-  for key in 0..request.keys { expect moves_to_follow(puzzle.round, key, puzzle.peek) >= 1 }
+  expect puzzle.beats_before_peek == puzzle.round.halfway()
+  for key in 0..request.keys {
+    expect moves_to_follow(puzzle.round, key, puzzle.beats_before_peek) >= 1
+  }
 
   halfway = usual.round.halfway()
   counts = List.filled_by(request.keys, key => moves_to_follow(usual.round, key, halfway))
   expect puzzle.is_substitute == counts.has(0)
-  if not puzzle.is_substitute { expect Puzzle { ..puzzle, peek: none } == usual }
+  if not puzzle.is_substitute { expect Puzzle { ..puzzle, beats_before_peek: none } == usual }
 }
 
 test "a round isn't won by looking away after its peek" {
   // Without a peek, this seed's key doesn't move in the second half.
   puzzle = compose_now(Request { cups: 5, keys: 1, seconds: 15, difficulty: 2, has_peek: true }, 1)
-  expect puzzle.is_substitute and moves_to_follow(puzzle.round, 0, puzzle.peek) >= 1
+  expect puzzle.is_substitute and moves_to_follow(puzzle.round, 0, puzzle.beats_before_peek) >= 1
 }
 
 test "an ordinary request with a peek is met, even if that takes over 200 drafts" {
   request = Request { cups: 9, keys: 5, seconds: 10, difficulty: 1, has_peek: true }
   puzzle = compose_now(request, each(221, 656, 862, 1191))
-  for key in 0..5 { expect moves_to_follow(puzzle.round, key, puzzle.peek) >= 1 }
+  for key in 0..5 {
+    expect moves_to_follow(puzzle.round, key, puzzle.beats_before_peek) >= 1
+  }
 }
 
 test "a round with no move after its peek is refused" {

@@ -53,7 +53,7 @@ fn make_round(request: Request, seed: Int, pause: Int, folder: Path, tells_answe
 
   var text = report.summary(puzzle)
   if tells_answer {
-    text.add("\n{report.answer_sheet(puzzle.round, puzzle.peek)}")
+    text.add("\n{report.answer_sheet(puzzle.round, puzzle.beats_before_peek)}")
   }
 
   print(text)
@@ -137,9 +137,9 @@ claim before report.summary(told) {
   any compose(_, _) returned puzzle { identical(told, puzzle) }
 }
 
-claim before report.answer_sheet(told, peek) {
+claim before report.answer_sheet(told, beats_before_peek) {
   (is_game() or any compose(_, _) returned puzzle {
-    identical(told, puzzle.round) and peek == puzzle.peek
+    identical(told, puzzle.round) and beats_before_peek == puzzle.beats_before_peek
   }) and any cli.read<Options>(_, _, _, _, _) returned options { options.answer }
 }
 

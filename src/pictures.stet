@@ -60,10 +60,14 @@ spec fn stops_for(peek: Peek, beats: [Beat], begins: [Time]) -> Bool {
   }
 }
 
-// `peek_after` is how many beats come before the peek, if there is one.
-fn Schedule.new(round: Round, peek_after: Int?, pause_ms: Int, cue: Cue = :opening) -> Schedule {
+fn Schedule.new(
+  round: Round,
+  beats_before_peek: Int?,
+  pause_ms: Int,
+  cue: Cue = :opening,
+) -> Schedule {
   claim result.beats.size == round.beats.size
-  claim if peek_after is some(count) and 0 <= count < round.beats.size {
+  claim if beats_before_peek is some(count) and 0 <= count < round.beats.size {
     result.peek is some(peek)
       and peek.beats_before == count
       and stops_for(peek, round.beats, result.beats)
@@ -78,7 +82,7 @@ fn Schedule.new(round: Round, peek_after: Int?, pause_ms: Int, cue: Cue = :openi
   var beats = List<Time>(), now = shuffle
   var peek: Peek? = none
   for n, beat in round.beats {
-    if peek_after == n {
+    if beats_before_peek == n {
       stop = Peek(n, now, showing_ms)
       peek = stop
       now = stop.shuffle
@@ -92,13 +96,16 @@ fn Schedule.new(round: Round, peek_after: Int?, pause_ms: Int, cue: Cue = :openi
 }
 
 // Nothing happens until the host clicks "Start", and the pause lasts until she clicks "Reveal".
-fn Schedule.at_hosts_pace(round: Round, peek_after: Int?) -> Schedule {
-  Schedule { ..Schedule(round, peek_after, 0, cue: :start), reveal: Time { cue: :reveal, ms: 0 } }
+fn Schedule.at_hosts_pace(round: Round, beats_before_peek: Int?) -> Schedule {
+  Schedule {
+    ..Schedule(round, beats_before_peek, 0, cue: :start),
+    reveal: Time { cue: :reveal, ms: 0 },
+  }
 }
 
 // The shuffle has the same timing as a lone puzzle's, but there's no pause for guesses.
-fn Schedule.for_replay(round: Round, peek_after: Int?) -> Schedule {
-  Schedule(round, peek_after, settle_ms)
+fn Schedule.for_replay(round: Round, beats_before_peek: Int?) -> Schedule {
+  Schedule(round, beats_before_peek, settle_ms)
 }
 
 // When the cups are up again.
@@ -106,14 +113,14 @@ fn Schedule.lifted(self) -> Time { @reveal.plus(lift_ticks * tick_ms) }
 
 pub fn puzzle_svg(puzzle: Puzzle, pause_seconds: Int) -> Text {
   pause_ms = pause_seconds * 1000
-  schedule = Schedule(puzzle.round, puzzle.peek, pause_ms)
+  schedule = Schedule(puzzle.round, puzzle.beats_before_peek, pause_ms)
   asking = shown_for(schedule.rest, pause_ms, art.headline(question(puzzle.round)))
     + art.countdown(schedule.rest, pause_ms)
   draw_puzzle(puzzle.round, puzzle.score, schedule, asking, none)
 }
 
 pub fn game_puzzle_svg(puzzle: Puzzle, position: Position) -> Text {
-  schedule = Schedule.at_hosts_pace(puzzle.round, puzzle.peek)
+  schedule = Schedule.at_hosts_pace(puzzle.round, puzzle.beats_before_peek)
   asking = shown_between(schedule.rest, schedule.reveal, art.headline(question(puzzle.round)))
   strip = controls.for_puzzle(position, asked: schedule.rest, lifted: schedule.lifted())
   draw_puzzle(puzzle.round, puzzle.score, schedule, asking, strip)
@@ -150,13 +157,13 @@ pub proof fn game_seed_is_private(puzzle: Puzzle, seed: Int, position: Position)
 }
 
 pub fn xray_svg(puzzle: Puzzle) -> Text {
-  schedule = Schedule.for_replay(puzzle.round, puzzle.peek)
+  schedule = Schedule.for_replay(puzzle.round, puzzle.beats_before_peek)
   draw_xray(puzzle.round, schedule, "{label(puzzle.score)} · seed {puzzle.seed}", none)
 }
 
 // Guests see this between rounds, and one round's seed would give them all the rest.
 pub fn game_xray_svg(puzzle: Puzzle, position: Position) -> Text {
-  schedule = Schedule.for_replay(puzzle.round, puzzle.peek)
+  schedule = Schedule.for_replay(puzzle.round, puzzle.beats_before_peek)
   strip = controls.for_xray(position, lifted: schedule.lifted())
   draw_xray(puzzle.round, schedule, label(puzzle.score), strip)
 }

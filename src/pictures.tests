@@ -2,9 +2,9 @@ import ./helpers { round_of }
 import ./moves { Move }
 import ./svg { after_opening }
 
-fn puzzle_of(start: [Int], moves: [Move], peek: Int? = none) -> Puzzle {
+fn puzzle_of(start: [Int], moves: [Move], beats_before_peek: Int? = none) -> Puzzle {
   score = Score { speed: 2.0, clearance: 0.46 }
-  Puzzle { round: round_of(5, start, moves), score, seed: 7, peek }
+  Puzzle { round: round_of(5, start, moves), score, seed: 7, beats_before_peek }
 }
 
 // Leaves out the keys' drawings and the line that announces the answer.
@@ -15,9 +15,9 @@ fn without_keys(picture: Str) -> List<Text> {
 
 test "where the key is changes nothing else in the puzzle" {
   moves: List<Move> = [:swap(0, 1), :turn(1, 2, 4), :feint(3, 4)]
-  peek: Int? = each(none, 2)
-  first = puzzle_svg(puzzle_of([0], moves, peek), 10)
-  other = puzzle_svg(puzzle_of([each(1..5)], moves, peek), 10)
+  beats_before_peek: Int? = each(none, 2)
+  first = puzzle_svg(puzzle_of([0], moves, beats_before_peek), 10)
+  other = puzzle_svg(puzzle_of([each(1..5)], moves, beats_before_peek), 10)
   expect first != other
   expect without_keys(first) == without_keys(other)
 }
@@ -148,7 +148,7 @@ test "neither of a game's pictures has the seed" (seed: Int) {
 // The first two moves run from 4.6 to 6.6 seconds. The cups rise until 7.1, stay up until 10.6,
 // are down at 11.1, and rest until 11.7. The last move ends at 12.7.
 fn with_peek() -> Puzzle {
-  puzzle_of([0, 4], [:swap(0, 1), :handoff(4, 2), :turn(1, 2, 4)], peek: 2)
+  puzzle_of([0, 4], [:swap(0, 1), :handoff(4, 2), :turn(1, 2, 4)], beats_before_peek: 2)
 }
 
 test "a peek lifts the cups for as long as at the start, in every picture" {
@@ -186,6 +186,6 @@ test "after a peek the opening headline is back, and the pause is as long as eve
 }
 
 test "a picture has no peek unless its puzzle does" {
-  puzzle = Puzzle { ..with_peek(), peek: none }
+  puzzle = Puzzle { ..with_peek(), beats_before_peek: none }
   expect not puzzle_svg(puzzle, 7).contains("peek") and not xray_svg(puzzle).contains("peek")
 }

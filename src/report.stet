@@ -49,15 +49,14 @@ fn length(round: Round) -> Text {
 pub fn game_answer_sheets(puzzles: [Puzzle]) -> Text {
   var sheets = ""
   for n, puzzle in puzzles {
-    sheets.add("\nRound {n + 1}\n{answer_sheet(puzzle.round, puzzle.peek)}")
+    sheets.add("\nRound {n + 1}\n{answer_sheet(puzzle.round, puzzle.beats_before_peek)}")
   }
 
   sheets
 }
 
-// Where the keys start, every move with its time, and where the keys end. `peek` is how many beats
-// come before the peek, if there is one.
-pub fn answer_sheet(round: Round, peek: Int?) -> Text {
+// Where the keys start, every move with its time, and where the keys end.
+pub fn answer_sheet(round: Round, beats_before_peek: Int?) -> Text {
   var sheet = "", now = 0
   for key, place in round.start() {
     sheet.add("The {keys.name(key)} starts under cup {place + 1}.\n")
@@ -65,7 +64,7 @@ pub fn answer_sheet(round: Round, peek: Int?) -> Text {
 
   for n, beat in round.beats {
     time = (F64(now) / F64(ticks_per_second)).to_fixed(1).pad_start(6)
-    if peek == n { sheet.add("{time} s  peek\n") }
+    if beats_before_peek == n { sheet.add("{time} s  peek\n") }
     moves = beat.moves.map(move => move.description()).join(", ")
     sheet.add("{time} s  {moves}\n")
     now += beat.ticks
