@@ -32,11 +32,10 @@ pub data Puzzle {
   is_substitute: Bool = false,  // for the seed's usual round, which the peek would give away
 }
 
-// No draft both scored the difficulty and moved every key, as happens when few beats fit.
-pub type TooShort {}
-
-// Time ran out before the attempts did. That takes a very large round and a long run of bad luck.
-pub type TooSlow {}
+// Why a search found no round.
+pub type SearchError =
+  | too_short  // No draft both scored the difficulty and moved every key, as when few beats fit.
+  | too_slow   // Time ran out first, which takes a very large round and a long run of bad luck.
 
 pub fn compose(request: Request, seed: Int, deadline: MonotonicTime) -> Puzzle {
   // These share no limit or check with the code, so that loosening one can't loosen them too.
@@ -80,7 +79,7 @@ pub fn compose(request: Request, seed: Int, deadline: MonotonicTime) -> Puzzle {
   var rng = random.new(seed), intensity = target, is_substitute = false
   for attempt in 0..attempts_for_substitute {
     if attempt >= attempts and not is_substitute { break }
-    if Clock.monotonic() > deadline { fail TooSlow {} }
+    if Clock.monotonic() > deadline { fail SearchError.too_slow }
 
     ticks = request.seconds * ticks_per_second
     round = draft(stage, request.keys, ticks, intensity, edit rng) else continue
@@ -100,7 +99,7 @@ pub fn compose(request: Request, seed: Int, deadline: MonotonicTime) -> Puzzle {
     intensity = (intensity + (target - score.level()) / 2.0).clamp(target - 2.0, target + 2.0)
   }
 
-  fail TooShort {}
+  fail SearchError.too_short
 }
 
 // The scale as README.md gives it.

@@ -39,12 +39,12 @@ test "a seed repeats its round" {
   expect compose_now(request, 1).round != compose_now(request, 2).round
 }
 
-expect compose_now(Request { cups: 9, keys: 9, seconds: 1, difficulty: 1 }, 1) fails TooShort {}
+expect compose_now(Request { cups: 9, keys: 9, seconds: 1, difficulty: 1 }, 1) fails :too_short
 
 test "however slow the drafts are, the search ends within 10 seconds" with Clock = FakeClock.new() {
   Clock.step = each(50, 400, 1000)  // Each reading is this many milliseconds after the last.
   start = Clock.ms
-  expect compose_now(Request { cups: 9, keys: 9, seconds: 1, difficulty: 1 }, 1) fails TooSlow {}
+  expect compose_now(Request { cups: 9, keys: 9, seconds: 1, difficulty: 1 }, 1) fails :too_slow
   expect 8000 <= Clock.ms - start <= 10_000
 }
 
@@ -167,5 +167,5 @@ test "an ordinary request with a peek is met, even if that takes over 200 drafts
 test "a round with no move after its peek is refused" {
   request = Request { cups: 2, keys: 1, seconds: 1, difficulty: 4 }
   expect compose_now(request, 1).round.beats.size == 1
-  expect compose_now(Request { ..request, has_peek: true }, 1) fails TooShort {}
+  expect compose_now(Request { ..request, has_peek: true }, 1) fails :too_short
 }

@@ -1,5 +1,5 @@
 // A game is several rounds of the same size, which get harder.
-import ./composer { Difficulty, Puzzle, Request, TooShort, TooSlow, compose }
+import ./composer { Difficulty, Puzzle, Request, SearchError, compose }
 
 pub const most_rounds = 12
 pub const most_keys_in_game = 5
@@ -13,7 +13,7 @@ pub data Plan { first: Request, rounds: Int, final: Difficulty, seed: Int }
   where 1 <= rounds <= most_rounds and first.difficulty <= final and can_count_on(seed, rounds)
 
 // The first round that couldn't be made, counting from 1.
-pub data Unmade { round: Int, is_out_of_time: Bool }
+pub data Unmade { round: Int, reason: SearchError }
 
 // Which round of a game this is, counting from 1.
 pub data Position { round: Int, rounds: Int } where 1 <= round <= rounds <= most_rounds
@@ -109,8 +109,8 @@ pub fn compose_game(plan: Plan, deadline: MonotonicTime) -> List<Puzzle> {
   var puzzles = List<Puzzle>()
   for n in 0..plan.rounds {
     request = Request { ..plan.first, difficulty: plan.level(n) }
-    puzzle = compose(request, plan.round_seed(n), deadline) catch e {
-      fail Unmade { round: n + 1, is_out_of_time: e is TooSlow(_) }
+    puzzle = compose(request, plan.round_seed(n), deadline) catch reason {
+      fail Unmade { round: n + 1, reason }
     }
 
     puzzles.push(puzzle)

@@ -35,7 +35,7 @@ test "the first round that can't be made is named" {
   (seconds, round) = each((4, 3), (1, 1))
   first = Request { cups: 9, keys: 5, seconds, difficulty: 1 }
   plan = Plan { first, rounds: 3, final: 1, seed: 14 }
-  expect compose_game(plan, deadline_from_now()) fails Unmade { round, is_out_of_time: false }
+  expect compose_game(plan, deadline_from_now()) fails Unmade { round, reason: :too_short }
 }
 
 test "rounds that are each made in time can't add up to over 10 seconds"
@@ -47,6 +47,6 @@ test "rounds that are each made in time can't add up to over 10 seconds"
   }
 
   start = Clock.ms
-  expect compose_game(plan, deadline_from_now()) fails Unmade { is_out_of_time: true, .. }
+  expect compose_game(plan, deadline_from_now()) fails Unmade { reason: :too_slow, .. }
   expect 8000 <= Clock.ms - start <= 10_000
 }

@@ -1,7 +1,7 @@
 // The command, which composes a round or a game, saves its pictures and prints its summary.
 import cli
 import io
-import ./composer { Puzzle, Request, TooSlow, compose }
+import ./composer { Puzzle, Request, SearchError, compose }
 import ./deadline { deadline_from_now }
 import ./game { Plan, compose_game }
 import ./options { Options, read_options }
@@ -42,7 +42,7 @@ fn main() -> u8 {
 fn make_round(request: Request, seed: Int, pause: Int, folder: Path, tells_answer: Bool) -> u8 {
   deadline = deadline_from_now()
   puzzle = compose(request, seed, deadline) catch e {
-    return io.report(1, "hidden-key: {refusal(is_out_of_time: e is TooSlow(_))}")
+    return io.report(1, "hidden-key: {refusal(e)}")
   }
 
   save(folder, :round, draw_round(puzzle, pause), deadline) catch e {
@@ -62,7 +62,7 @@ fn make_round(request: Request, seed: Int, pause: Int, folder: Path, tells_answe
 fn make_game(plan: Plan, folder: Path, tells_answer: Bool) -> u8 {
   deadline = deadline_from_now()
   puzzles = compose_game(plan, deadline) catch e {
-    return io.report(1, "hidden-key: round {e.round}: {refusal(e.is_out_of_time)}")
+    return io.report(1, "hidden-key: round {e.round}: {refusal(e.reason)}")
   }
 
   save(folder, :game, draw_game(puzzles, plan.first.keys), deadline) catch e {
@@ -78,9 +78,9 @@ fn make_game(plan: Plan, folder: Path, tells_answer: Bool) -> u8 {
   print(text)
 }
 
-table refusal(is_out_of_time: Bool) -> LogLine {
-  false => "found no fair round of that difficulty in so short a time, so try a greater --length"
-  true  => "took too long to find a fair round, so try another --seed or a smaller round"
+table refusal(reason: SearchError) -> LogLine {
+  :too_short => "found no fair round of that difficulty in so short a time, so try a greater --length"
+  :too_slow  => "took too long to find a fair round, so try another --seed or a smaller round"
 }
 
 fn substitution() -> LogLine {
