@@ -1,5 +1,5 @@
 // Drafts rounds until one scores what the host asked for.
-import random
+import random { Rng }
 import ./choreography { draft, hands_off_early }
 import ./geometry { Point }
 import ./motion { ticks_per_second }
@@ -74,32 +74,51 @@ pub fn compose(request: Request, seed: Int, deadline: MonotonicTime) -> Puzzle {
   claim if succeeds { hands_off_early(result.round.beats, request.seconds * 40) }
   claim if succeeds { stays_on_table(result.round) }
 
+  var search = Search(request, seed)
+  var puzzle = search.next_puzzle(attempts, deadline)
+  while is_given_away_by_peek(puzzle) {
+    puzzle = search.next_puzzle(attempts_for_substitute, deadline)
+    puzzle.is_substitute = true
+  }
+
+  puzzle
+}
+
+// How far the search for a seed's round has come.
+type Search { request: Request, seed: Int, stage: Stage, rng: Rng, intensity: F64, tried: Int = 0 }
+  claim @stage.spots.size == @request.cups
+
+fn Search.new(request: Request, seed: Int) -> Search {
   stage = Stage(request.cups)
-  target = F64(request.difficulty)
-  var rng = random.new(seed), intensity = target, is_substitute = false
-  for attempt in 0..attempts_for_substitute {
-    if attempt >= attempts and not is_substitute { break }
+  Search { request, seed, stage, rng: random.new(seed), intensity: F64(request.difficulty) }
+}
+
+// The next draft that would be fair without a peek. `most_attempts` counts from the search's start.
+fn Search.next_puzzle(edit self, most_attempts: Int, deadline: MonotonicTime) -> Puzzle {
+  target = F64(@request.difficulty)
+  ticks = @request.seconds * ticks_per_second
+  while @tried < most_attempts {
     if Clock.monotonic() > deadline { fail SearchError.too_slow }
 
-    ticks = request.seconds * ticks_per_second
-    round = draft(stage, request.keys, ticks, intensity, edit rng) else continue
+    @tried += 1
+    round = draft(@stage, @request.keys, ticks, @intensity, edit @rng) else continue
     if not is_within_leeway(round) { panic("no move swings wider than the leeway") }
-
     score = measure(round) else continue
-    if (score.level() - target).abs() <= tolerance and has_no_giveaway(round) {
-      beats_before_peek: Int? = if request.has_peek { round.halfway() } else { none }
-      if has_no_giveaway(round, beats_before_peek else 0) {
-        return Puzzle { round, score, seed, beats_before_peek, is_substitute }
-      }
-
-      is_substitute = true
-    }
 
     // Some of the miss is luck, so correct only half of it, and stay near the target.
-    intensity = (intensity + (target - score.level()) / 2.0).clamp(target - 2.0, target + 2.0)
+    @intensity = (@intensity + (target - score.level()) / 2.0).clamp(target - 2.0, target + 2.0)
+
+    if (score.level() - target).abs() <= tolerance and has_no_giveaway(round) {
+      beats_before_peek: Int? = if @request.has_peek { round.halfway() } else { none }
+      return Puzzle { round, score, seed: @seed, beats_before_peek }
+    }
   }
 
   fail SearchError.too_short
+}
+
+fn is_given_away_by_peek(puzzle: Puzzle) -> Bool {
+  puzzle.beats_before_peek is some(count) and not has_no_giveaway(puzzle.round, count)
 }
 
 // The scale as README.md gives it.
