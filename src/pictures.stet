@@ -1,5 +1,4 @@
-// Turns a round into two animated pictures. In both, the keys are shown, the cups come down and are
-// shuffled, and at the end they rise again. In a peek they also rise halfway through.
+// Draws a round as two animated pictures, the puzzle and the X-ray, at the times in a Schedule.
 import ./art
 import ./beat { Beat }
 import ./composer { Puzzle }
@@ -9,15 +8,10 @@ import ./geometry { Point }
 import ./keys
 import ./motion { lift_height, slide_track }
 import ./round { Round }
+import ./schedule { Peek, Schedule, lift_ticks }
 import ./score { Score, level_text }
 import ./stage { Stage }
-import ./svg {
-  Cue, Time, follow, placed, shown_between, shown_for, shown_from, shown_until, tick_ms,
-}
-
-// How long all the cups take to come down or to rise, and how long they rest before the shuffle.
-const lift_ticks = 20
-const settle_ms = 600
+import ./svg { Time, follow, placed, shown_between, shown_for, shown_from, shown_until, tick_ms }
 
 // How much a headline has room for.
 const most_named_keys = 2
@@ -27,100 +21,16 @@ const most_answers = 5
 const raised = Point { x: 0, y: -lift_height }
 const lowered = Point { x: 0, y: 0 }
 
-// When each part of the picture begins.
-data Schedule {
-  lower: Time,
-  covered: Time,
-  shuffle: Time,
-  beats: List<Time>,
-  peek: Peek?,
-  rest: Time,
-  reveal: Time,
-}
-
-// When each part of a peek begins. It follows `beats_before` beats.
-data Peek { beats_before: Int, rise: Time, lower: Time, covered: Time, shuffle: Time }
-
-fn Peek.new(beats_before: Int, rise: Time, showing_ms: Int) -> Peek {
-  lower = rise.plus(lift_ticks * tick_ms + showing_ms)
-  covered = lower.plus(lift_ticks * tick_ms)
-  Peek { beats_before, rise, lower, covered, shuffle: covered.plus(settle_ms) }
-}
-
-// The beats that the peek follows are over before its cups rise, and the others wait for it to end.
-// So for all of it, the keys are at `round.hidings[peek.beats_before]`.
-spec fn stops_for(peek: Peek, beats: [Beat], begins: [Time]) -> Bool {
-  peek.rise.ms < peek.lower.ms < peek.covered.ms < peek.shuffle.ms and every n in 0..begins.size {
-    n < beats.size
-      and if n < peek.beats_before {
-        begins[n].ms + beats[n].ticks * tick_ms <= peek.rise.ms
-      } else {
-        begins[n].ms >= peek.shuffle.ms
-      }
-  }
-}
-
-fn Schedule.new(
-  round: Round,
-  beats_before_peek: Int?,
-  pause_ms: Int,
-  cue: Cue = :opening,
-) -> Schedule {
-  claim result.beats.size == round.beats.size
-  claim if beats_before_peek is some(count) and 0 <= count < round.beats.size {
-    result.peek is some(peek)
-      and peek.beats_before == count
-      and stops_for(peek, round.beats, result.beats)
-  } else {
-    result.peek is none
-  }
-
-  showing_ms = 2500 + 500 * round.start().size  // Each key takes a moment to memorize.
-  lower = Time { cue, ms: showing_ms }
-  covered = lower.plus(lift_ticks * tick_ms)
-  shuffle = covered.plus(settle_ms)
-  var beats = List<Time>(), now = shuffle
-  var peek: Peek? = none
-  for n, beat in round.beats {
-    if beats_before_peek == n {
-      stop = Peek(n, now, showing_ms)
-      peek = stop
-      now = stop.shuffle
-    }
-
-    beats.push(now)
-    now = now.plus(beat.ticks * tick_ms)
-  }
-
-  Schedule { lower, covered, shuffle, beats, peek, rest: now, reveal: now.plus(pause_ms) }
-}
-
-// Nothing happens until the host clicks "Start", and the pause lasts until she clicks "Reveal".
-fn Schedule.at_hosts_pace(round: Round, beats_before_peek: Int?) -> Schedule {
-  Schedule {
-    ..Schedule(round, beats_before_peek, 0, cue: :start),
-    reveal: Time { cue: :reveal, ms: 0 },
-  }
-}
-
-// The shuffle has the same timing as a lone puzzle's, but there's no pause for guesses.
-fn Schedule.for_replay(round: Round, beats_before_peek: Int?) -> Schedule {
-  Schedule(round, beats_before_peek, settle_ms)
-}
-
-// When the cups are up again.
-fn Schedule.lifted(self) -> Time { @reveal.plus(lift_ticks * tick_ms) }
-
 pub fn puzzle_svg(puzzle: Puzzle, pause_seconds: Int) -> Text {
   pause_ms = pause_seconds * 1000
-  schedule = Schedule(puzzle.round, puzzle.beats_before_peek, pause_ms)
+  schedule = Schedule(puzzle, :timed(pause_ms))
   asking = shown_for(schedule.rest, pause_ms, art.headline(question(puzzle.round)))
     + art.countdown(schedule.rest, pause_ms)
   draw_puzzle(puzzle.round, puzzle.score, schedule, asking, none)
 }
 
 pub fn game_puzzle_svg(puzzle: Puzzle, position: Position) -> Text {
-  schedule = Schedule.at_hosts_pace(puzzle.round, puzzle.beats_before_peek)
+  schedule = Schedule(puzzle, :hosts)
   asking = shown_between(schedule.rest, schedule.reveal, art.headline(question(puzzle.round)))
   strip = controls.for_puzzle(position, asked: schedule.rest, lifted: schedule.lifted())
   draw_puzzle(puzzle.round, puzzle.score, schedule, asking, strip)
@@ -157,13 +67,13 @@ pub proof fn game_seed_is_private(puzzle: Puzzle, seed: Int, position: Position)
 }
 
 pub fn xray_svg(puzzle: Puzzle) -> Text {
-  schedule = Schedule.for_replay(puzzle.round, puzzle.beats_before_peek)
+  schedule = Schedule(puzzle, :replay)
   draw_xray(puzzle.round, schedule, "{label(puzzle.score)} · seed {puzzle.seed}", none)
 }
 
 // Guests see this between rounds, and one round's seed would give them all the rest.
 pub fn game_xray_svg(puzzle: Puzzle, position: Position) -> Text {
-  schedule = Schedule.for_replay(puzzle.round, puzzle.beats_before_peek)
+  schedule = Schedule(puzzle, :replay)
   strip = controls.for_xray(position, lifted: schedule.lifted())
   draw_xray(puzzle.round, schedule, label(puzzle.score), strip)
 }
@@ -174,8 +84,8 @@ fn draw_xray(round: Round, schedule: Schedule, details: Str, strip: Str?) -> Tex
     + cups(round.stage, round.beats, schedule)
 
   opening = art.headline("X-ray replay")
-  captions = shown_until(schedule.shuffle, opening)
-    + (schedule.peek.map(peek => peek_captions(peek, opening, peek.shuffle)) else "")
+  captions = shown_until(schedule.first_look.shuffle, opening)
+    + (schedule.peek.map(peek => peek_captions(peek, opening, peek.look.shuffle)) else "")
     + commentary(round, schedule)
     + shown_from(schedule.rest, art.headline(answer(round)))
     + art.footnote("X-ray replay · {details}")
@@ -184,8 +94,8 @@ fn draw_xray(round: Round, schedule: Schedule, details: Str, strip: Str?) -> Tex
 
 // Once the cups are down again, the picture's opening headline is back until `end`.
 fn peek_captions(peek: Peek, opening: Str, end: Time) -> Text {
-  shown_between(peek.rise, peek.covered, art.headline("Take a peek!"))
-    + shown_between(peek.covered, end, opening)
+  shown_between(peek.rise, peek.look.covered, art.headline("Take a peek!"))
+    + shown_between(peek.look.covered, end, opening)
 }
 
 // This isn't told where the keys are, so a cup can't look any different for hiding one.
@@ -195,9 +105,9 @@ fn peek_captions(peek: Peek, opening: Str, end: Time) -> Text {
 fn cups(stage: Stage, beats: [Beat], schedule: Schedule) -> Text {
   falling = slide_track(raised, lowered, lift_ticks)
   rising = slide_track(lowered, raised, lift_ticks)
-  var drawing = follow(falling, schedule.lower, :stay)
+  var drawing = follow(falling, schedule.first_look.lower, :stay)
   if schedule.peek is some(peek) {
-    drawing.add(follow(rising, peek.rise, :stay) + follow(falling, peek.lower, :stay))
+    drawing.add(follow(rising, peek.rise, :stay) + follow(falling, peek.look.lower, :stay))
   }
 
   drawing.add(follow(rising, schedule.reveal, :stay))
@@ -218,7 +128,7 @@ fn cups(stage: Stage, beats: [Beat], schedule: Schedule) -> Text {
 // While a key is hidden it isn't drawn at all, so that no edge of it can peek out.
 fn glimpses_of_keys(round: Round, schedule: Schedule) -> Text {
   spots = round.stage.spots
-  var drawing = shown_until(schedule.covered, keys_at(round.stage, round.start()))
+  var drawing = shown_until(schedule.first_look.covered, keys_at(round.stage, round.start()))
   for n, beat in round.beats {
     if beat.handoff() is some((from, _)) {
       now = schedule.beats[n]
@@ -230,7 +140,7 @@ fn glimpses_of_keys(round: Round, schedule: Schedule) -> Text {
 
   if schedule.peek is some(peek) {
     hiding = round.hidings[peek.beats_before]
-    drawing.add(shown_between(peek.rise, peek.covered, keys_at(round.stage, hiding)))
+    drawing.add(shown_between(peek.rise, peek.look.covered, keys_at(round.stage, hiding)))
   }
 
   drawing + shown_from(schedule.reveal, keys_at(round.stage, round.answer()))

@@ -1,6 +1,6 @@
 import ./helpers { round_of }
 import ./moves { Move }
-import ./svg { after_opening }
+import ./svg { Cue, after_opening }
 
 fn puzzle_of(start: [Int], moves: [Move], beats_before_peek: Int? = none) -> Puzzle {
   score = Score { speed: 2.0, clearance: 0.46 }
@@ -72,7 +72,7 @@ test "the headlines count what there's no room to name" {
 
 test "each key adds half a second to the time that they're shown for" {
   (start, shown_ms) = each(([0][..], 3000), ([0, 1][..], 3500), ([0, 1, 2, 3, 4][..], 5000))
-  expect Schedule(round_of(5, start, []), none, 1000).lower == after_opening(shown_ms)
+  expect Schedule(puzzle_of(start, []), :timed(1000)).first_look.lower == after_opening(shown_ms)
 }
 
 test "the X-ray draws a key's trail while it moves" {
