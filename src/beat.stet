@@ -1,7 +1,7 @@
 // A beat is a set of moves that happen at the same time. It refuses any move that a guest couldn't
 // follow, so the composer can propose whatever it likes.
 import ./geometry { Point, Track, are_apart, are_clear, is_smooth, never_jumps, stay_apart }
-import ./motion { Style, Ticks, cup_track, slide_track }
+import ./motion { Style, Ticks, cup_track, straight_track }
 import ./moves { Move }
 import ./stage { Place, Stage }
 
@@ -129,7 +129,7 @@ pub fn Beat.add(edit self, move: Move, style: Style) -> Bool {
   if not move.places().all(place => can_be_followed(tracks, place)) { return false }
 
   if move is :handoff(from, to) {
-    slide = slide_track(@stage.spots[from], @stage.spots[to], @ticks)
+    slide = straight_track(@stage.spots[from], @stage.spots[to], @ticks)
     if @ticks < shortest_handoff or not can_be_seen(slide, tracks, from, to) { return false }
     @slide = slide
   }

@@ -48,8 +48,9 @@ pub fn cup_track(stage: Stage, move: Move, style: Style, ticks: Ticks, place: Pl
   })
 }
 
-// The track of a key that's handed off. It moves only while the cups are fully raised.
-pub fn slide_track(from: Point, to: Point, ticks: Ticks) -> Track {
+// A straight line, with a wait at each end. A key that's handed off follows one, and so moves only
+// while its two cups are fully raised. So do all the cups, when they rise or come down together.
+pub fn straight_track(from: Point, to: Point, ticks: Ticks) -> Track {
   claim result.size == ticks + 1 and result[0] == from and result[ticks] == to
 
   track_between(from, to, ticks, time => {

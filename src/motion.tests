@@ -29,7 +29,7 @@ test "every kind of move is smooth and keeps its cups apart, even when it's fast
 test "a key slides only while both cups are fully raised" {
   stage = Stage.new(3)
   ticks = each(28, 33, 50)
-  slide = slide_track(stage.spots[0], stage.spots[1], ticks)
+  slide = straight_track(stage.spots[0], stage.spots[1], ticks)
   cup = cup_track(stage, :handoff(0, 1), tight, ticks, each(0, 1))
   for tick, key in slide {
     if 0 < key.x < spacing { expect cup[tick].y == -lift_height }

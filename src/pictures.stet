@@ -6,7 +6,7 @@ import ./controls
 import ./game { Position }
 import ./geometry { Point }
 import ./keys
-import ./motion { lift_height, slide_track }
+import ./motion { lift_height, straight_track }
 import ./round { Round }
 import ./schedule { Peek, Schedule, lift_ticks }
 import ./score { Score, level_text }
@@ -103,8 +103,8 @@ fn peek_captions(peek: Peek, opening: Str, end: Time) -> Text {
 // Each drawing of a cup belongs to a place, and is back there the instant that a beat ends. That
 // can't be seen, as the cups are identical and a beat ends with one at every place.
 fn cups(stage: Stage, beats: [Beat], schedule: Schedule) -> Text {
-  falling = slide_track(raised, lowered, lift_ticks)
-  rising = slide_track(lowered, raised, lift_ticks)
+  falling = straight_track(raised, lowered, lift_ticks)
+  rising = straight_track(lowered, raised, lift_ticks)
   var drawing = follow(falling, schedule.first_look.lower, :stay)
   if schedule.peek is some(peek) {
     drawing.add(follow(rising, peek.rise, :stay) + follow(falling, peek.look.lower, :stay))

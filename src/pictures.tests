@@ -160,8 +160,8 @@ test "a peek lifts the cups for as long as at the start, in every picture" {
   )
 
   rise = Time { cue, ms: 6600 }
-  expect picture.contains(follow(slide_track(lowered, raised, 20), rise, :stay))
-  expect picture.contains(follow(slide_track(raised, lowered, 20), rise.plus(4000), :stay))
+  expect picture.contains(follow(straight_track(lowered, raised, 20), rise, :stay))
+  expect picture.contains(follow(straight_track(raised, lowered, 20), rise.plus(4000), :stay))
   expect picture.contains(shown_between(rise, rise.plus(4500), art.headline("Take a peek!")))
   expect picture.contains(follow(with_peek().round.beats[2].tracks[1], rise.plus(5100), :go_back))
 }
