@@ -1,6 +1,7 @@
 // Builds rounds by hand, and sets up and inspects folders.
 import file_details
 import io
+import server/scenarios { main_host }
 import ./beat { Beat }
 import ./motion { Style }
 import ./moves { Move }
@@ -70,3 +71,6 @@ pub fn everything_in(folder: Path) -> Map<Text, (Int?, Text)> {
 
   found
 }
+
+// Every file on the machine of a test that runs main.
+pub fn all_files() -> Map<Text, List<u8>> { main_host().edit_disk(disk => disk.files) }
