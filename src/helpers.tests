@@ -35,6 +35,13 @@ pub fn mark_of(picture: Str) -> Text {
   picture.strip_prefix(picture_of("")) else panic("picture_of made it")
 }
 
+// The names of a game's pictures, in sorted order.
+pub fn files_of_game(rounds: Int) -> List<Text> {
+  var names: List<Text> = ["card.svg"]
+  for round in 1..=rounds { names += ["round-{round}.svg", "round-{round}-xray.svg"] }
+  names.sorted()
+}
+
 // What may already have a picture's name.
 pub table Occupant | can_be_replaced: Bool {
   nothing          | true

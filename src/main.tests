@@ -3,7 +3,7 @@ import server/scenarios {
   CommandResult, check_concurrent, main_host, read_file, set_disk_fault, run_command, start_command,
   write_file,
 }
-import ./helpers { all_files, picture_of }
+import ./helpers { all_files, files_of_game, picture_of }
 
 pub fn with_tool(scene: fn()) { scenarios.run(main, autostart: false, scene) }
 
@@ -260,14 +260,10 @@ test "a game's printed seed repeats it" with scenarios {
   })
 }
 
-const game_of_two: List<Text> = [
-  "card.svg", "round-1.svg", "round-1-xray.svg", "round-2.svg", "round-2-xray.svg",
-]
-
 test "a game is saved in the folder that's named, with no seed in it" with scenarios {
   with_tool(() => {
     expect run_command("--rounds 2 -l 8 -s 9223372036853775807 --out party").exit_code == 0
-    for name in game_of_two {
+    for name in files_of_game(2) {
       picture = read_file("party/{name}") else panic("it was saved")
       expect not picture.contains("92233720") and not picture.contains("seed")
     }
@@ -280,7 +276,7 @@ test "a game is saved in the folder that's named, with no seed in it" with scena
 
 test "a refused game leaves the old one whole" with scenarios {
   with_tool(() => {
-    for name in game_of_two { write_file(name, picture_of("old")) }
+    for name in files_of_game(2) { write_file(name, picture_of("old")) }
     expect run_command("--rounds 3 -c 9 -k 5 -l 4 -d 1 -s 14") == CommandResult {
       exit_code: 1,
       stderr: "hidden-key: round 3: found no fair round of that difficulty in so short a time, so try a greater --length\n",
@@ -291,15 +287,15 @@ test "a refused game leaves the old one whole" with scenarios {
     write_file("round-9.svg/inside", "a folder can't be removed")
     result = run_command("--rounds 1")
     expect result.exit_code == 3 and result.stdout == "" and result.stderr.contains("round-9.svg")
-    expect game_of_two.all(name => read_file(name) == picture_of("old"))
+    expect files_of_game(2).all(name => read_file(name) == picture_of("old"))
   })
 }
 
 test "a game and a lone round leave each other's files alone" with scenarios {
   with_tool(() => {
-    for name in game_of_two { write_file(name, picture_of("old")) }
+    for name in files_of_game(2) { write_file(name, picture_of("old")) }
     expect run_command("-l 6 -s 1").exit_code == 0
-    expect game_of_two.all(name => read_file(name) == picture_of("old"))
+    expect files_of_game(2).all(name => read_file(name) == picture_of("old"))
 
     lone = (read_file("puzzle.svg"), read_file("xray.svg"))
     expect run_command("--rounds 1").exit_code == 0
@@ -497,7 +493,7 @@ test "every puzzle and X-ray has the peek, and the card is unchanged" with scena
       expect run_command("{options} -o peek --peek").exit_code == 0
     }
 
-    for name in ["puzzle.svg", "xray.svg"] + game_of_two.filter(name => name != "card.svg") {
+    for name in ["puzzle.svg", "xray.svg"] + files_of_game(2).filter(name => name != "card.svg") {
       expect read_file("plain/{name}")?.count("Take a peek!") == 0
       expect read_file("peek/{name}")?.count("Take a peek!") == 1
     }
@@ -626,11 +622,7 @@ table Contents | is_a_picture: Bool | text: Str {
 }
 
 const round_names: List<Text> = ["puzzle.svg", "xray.svg"]
-
-const game_names: List<Text> = ["card.svg"]
-  + List.filled_by(12, n => "round-{n + 1}.svg")
-  + List.filled_by(12, n => "round-{n + 1}-xray.svg")
-
+const game_names = files_of_game(12)
 const file_names = round_names + game_names + ["round-13.svg", "round-01.svg", "guests.txt"]
 
 type NameIndex = Int where 0 <= it < 30

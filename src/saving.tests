@@ -1,7 +1,7 @@
 import file_details
 import system { FakeDisk }
 import ./deadline { deadline_from_now }
-import ./helpers { Occupant, everything_in, mark_of, mode_of, occupy, picture_of }
+import ./helpers { Occupant, everything_in, files_of_game, mark_of, mode_of, occupy, picture_of }
 
 with Fs, Disk, FileInfo, FileControl = FakeDisk.new()
 
@@ -88,15 +88,9 @@ test "a save changes just the two pictures' contents, or is refused and changes 
   expect is_saved == (at_puzzle.can_be_replaced and at_xray.can_be_replaced and room > 20_000)
 }
 
-fn names_for(rounds: Int) -> List<Text> {
-  var names: List<Text> = ["card.svg"]
-  for round in 1..=rounds { names += ["round-{round}.svg", "round-{round}-xray.svg"] }
-  names.sorted()
-}
-
 // Saves a game whose every picture has just `mark`.
 fn save_game(mark: Str, rounds: Int) {
-  names = game_names.filter(name => names_for(rounds).has("{name}"))
+  names = game_names.filter(name => files_of_game(rounds).has("{name}"))
   drawn = names.map(name => Picture { name, svg: picture_of(mark) })
   save(".", :game, drawn, deadline_from_now())
 }
@@ -111,7 +105,7 @@ test "a new game replaces the whole of the old one" {
   (before, after) = (each(1, 3, 12), each(1, 3, 12))
   save_game("old", before)
   save_game("new", after)
-  expect io.list_names(".") == names_for(after) and marks().all(mark => mark == "new")
+  expect io.list_names(".") == files_of_game(after) and marks().all(mark => mark == "new")
 }
 
 test "other files stay" {
@@ -140,8 +134,8 @@ test "a save changes just the game's files, or is refused and changes nothing" {
   save_game(picture, 2) catch _ { is_saved = false }
 
   if is_saved {
-    expected.retain((name, _) => not names_for(12).has(name))
-    for name in names_for(2) {
+    expected.retain((name, _) => not files_of_game(12).has(name))
+    for name in files_of_game(2) {
       is_private = occupant is :private and name == "{path}"
       expected[name] = (if is_private { 0o600 } else { 0o644 }, picture_of(picture))
     }
@@ -158,7 +152,7 @@ fn expect_unmixed(is_saved: Bool, rounds: Int) {
   if is_saved { expect found == List<Text>.filled(2 * rounds + 1, "new") }
 
   save_game("next", 1)
-  expect io.list_names(".") == names_for(1)
+  expect io.list_names(".") == files_of_game(1)
 }
 
 test "a power cut or a kill never leaves pictures of two games" {
