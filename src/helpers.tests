@@ -35,6 +35,15 @@ pub fn mark_of(picture: Str) -> Text {
   picture.strip_prefix(picture_of("")) else panic("picture_of made it")
 }
 
+// A file of the host's own, which a save may not replace.
+pub const drawing = """
+  <svg xmlns='http://www.w3.org/2000/svg'>
+  <title>My own drawing</title>
+  <text y='20'>Come and play Follow the Hidden Key!</text>
+  </svg>
+
+  """
+
 // The names of a game's pictures, in sorted order.
 pub fn files_of_game(rounds: Int) -> List<Text> {
   var names: List<Text> = ["card.svg"]

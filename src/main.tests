@@ -1,9 +1,6 @@
 // These tests run the real main on a simulated machine.
-import server/scenarios {
-  CommandResult, check_concurrent, main_host, read_file, set_disk_fault, run_command, start_command,
-  write_file,
-}
-import ./helpers { all_files, files_of_game, picture_of }
+import server/scenarios { CommandResult, read_file, run_command }
+import ./helpers { all_files, files_of_game }
 
 pub fn with_tool(scene: fn()) { scenarios.run(main, autostart: false, scene) }
 
@@ -126,58 +123,6 @@ test "a round that can't be made is refused" with scenarios {
   })
 }
 
-test "the pictures are saved here, or in the folder that's named" with scenarios {
-  with_tool(() => {
-    expect run_command("-l 6 -s 1").exit_code == 0
-    expect run_command("-l 6 -s 1 --out party/one").exit_code == 0
-    expect (read_file("puzzle.svg") else "").starts_with("<svg ")
-    expect read_file("party/one/puzzle.svg") == read_file("puzzle.svg")
-    expect (read_file("xray.svg") else "").contains("X-ray replay")
-    expect read_file("party/one/xray.svg") == read_file("xray.svg")
-  })
-}
-
-test "a folder that can't be made is reported" with scenarios {
-  with_tool(() => {
-    write_file("taken", "a file")
-    result = run_command("-l 6 --out taken")
-    expect result.exit_code == 3 and result.stdout == "" and result.stderr.contains("taken")
-  })
-}
-
-test "two runs at once leave one round's pictures" with scenarios {
-  // The first is paused for so long that the second may give up, and is then run again.
-  with_tool(() => check_concurrent("-c 3 -l 6 -d 1 -s 1", "-c 3 -l 6 -d 1 -s 2", busy: ["busy"]))
-}
-
-// The seed whose own folder has a copy of this picture, since a puzzle doesn't say.
-fn seed_of(file: Str) -> Text {
-  picture = read_file(file) else return "none"
-  [seed] = ["1", "2"].filter(each => read_file("{each}/{file}") == picture) else {
-    panic("a picture is from just one of the two rounds")
-  }
-
-  seed
-}
-
-test "a failing disk never leaves a puzzle beside another round's X-ray" with scenarios {
-  operations = each(0..16)
-  with_tool(() => {
-    for seed in 1..=2 {
-      expect run_command("-c 3 -l 6 -d 1 -s {seed} -o {seed}").exit_code == 0
-    }
-
-    expect run_command("-c 3 -l 6 -d 1 -s 1").exit_code == 0
-    set_disk_fault(:error_after(operations), optional: true)
-    result = run_command("-c 3 -l 6 -d 1 -s 2")
-    set_disk_fault(:ok)
-
-    saved = (seed_of("puzzle.svg"), seed_of("xray.svg"))
-    expect saved.0 != "none" and (saved.1 == saved.0 or saved.1 == "none")
-    if saved != ("2", "2") { expect result.exit_code == 3 }
-  })
-}
-
 test "a game's summary has a line for each round" with scenarios {
   with_tool(() => {
     expect run_command("--rounds 3 --difficulty 2 --final 7 --seed 42").stdout == """
@@ -271,43 +216,6 @@ test "a game is saved in the folder that's named, with no seed in it" with scena
     expect run_command("--rounds 2 -l 8 -s 1").exit_code == 0
     expect read_file("card.svg") == read_file("party/card.svg")
     expect read_file("puzzle.svg") is none and read_file("party/puzzle.svg") is none
-  })
-}
-
-test "a refused game leaves the old one whole" with scenarios {
-  with_tool(() => {
-    for name in files_of_game(2) { write_file(name, picture_of("old")) }
-    expect run_command("--rounds 3 -c 9 -k 5 -l 4 -d 1 -s 14") == CommandResult {
-      exit_code: 1,
-      stderr: "hidden-key: round 3: found no fair round of that difficulty in so short a time, so try a greater --length\n",
-    }
-
-    expect run_command("--rounds 13").exit_code == 2
-
-    write_file("round-9.svg/inside", "a folder can't be removed")
-    result = run_command("--rounds 1")
-    expect result.exit_code == 3 and result.stdout == "" and result.stderr.contains("round-9.svg")
-    expect files_of_game(2).all(name => read_file(name) == picture_of("old"))
-  })
-}
-
-test "a game and a lone round leave each other's files alone" with scenarios {
-  with_tool(() => {
-    for name in files_of_game(2) { write_file(name, picture_of("old")) }
-    expect run_command("-l 6 -s 1").exit_code == 0
-    expect files_of_game(2).all(name => read_file(name) == picture_of("old"))
-
-    lone = (read_file("puzzle.svg"), read_file("xray.svg"))
-    expect run_command("--rounds 1").exit_code == 0
-    expect (read_file("puzzle.svg"), read_file("xray.svg")) == lone
-    expect read_file("round-2.svg") is none
-  })
-}
-
-test "two games at once leave just one of them" with scenarios {
-  with_tool(() => {
-    // The first is paused for so long that the second may give up, and is then run again.
-    check_concurrent("--rounds 2 -c 2 -l 3 -s 1", "--rounds 1 -c 2 -l 3 -s 3", busy: ["busy"])
   })
 }
 
@@ -547,130 +455,6 @@ test "a seed repeats the round that stands in for its usual one" with scenarios 
   })
 }
 
-const drawing = """
-  <svg xmlns='http://www.w3.org/2000/svg'>
-  <title>My own drawing</title>
-  <text y='20'>Come and play Follow the Hidden Key!</text>
-  </svg>
-
-  """
-
-test "the host's drawing is neither replaced nor removed" with scenarios {
-  (arguments, path) = each(
-    ("--rounds 2 --seed 1", "card.svg"),
-    ("--rounds 2 --seed 1 --out party", "party/round-5.svg"),
-    ("--seed 1", "xray.svg"),
-  )
-
-  with_tool(() => {
-    write_file(path, drawing)
-    before = all_files()
-    result = run_command(arguments)
-    expect result.exit_code == 3 and result.stdout == "" and result.stderr.contains(path)
-    expect read_file(path) == drawing and all_files() == before
-  })
-}
-
-test "a folder with a picture's name stops a save, and nothing changes" with scenarios {
-  (arguments, name) = each(("--rounds 2 --seed 1", "round-9.svg"), ("--seed 1", "xray.svg"))
-  with_tool(() => {
-    write_file("{name}/guests.txt", "twelve guests\n")
-    before = all_files()
-    result = run_command(arguments)
-    expect result.exit_code == 3 and result.stdout == "" and result.stderr.contains(name)
-    expect all_files() == before
-  })
-}
-
-test "a game replaces or removes edited pictures, and keeps a file of another name" with scenarios {
-  edited = """
-    <svg xmlns='http://www.w3.org/2000/svg'>
-    <title>Follow the Hidden Key, edited by me</title>
-    </svg>
-
-    """
-
-  with_tool(() => {
-    write_file("party/card.svg", edited)
-    write_file("party/round-5.svg", edited)
-    write_file("party/round-13.svg", "mine\n")
-    expect run_command("--rounds 2 --seed 9223372036853775807 --out party") == CommandResult {
-      stdout: """
-        Game of 2 rounds: 5 cups, 1 key, 15 seconds each, seed 9223372036853775807
-        Round 1: difficulty 5.0, 17 moves
-        Round 2: difficulty 4.9, 18 moves
-
-        """,
-    }
-
-    expect (read_file("party/card.svg") else "").contains("One point for each key you find")
-    expect read_file("party/round-5.svg") is none and read_file("party/round-13.svg") == "mine\n"
-  })
-}
-
-table Contents | is_a_picture: Bool | text: Str {
-  picture      | true               | "<svg>\n<title>Follow the Hidden Key</title>\n</svg>\n"
-  edited       | true               | "<!-- mine -->\r\n<title>Follow the Hidden Key for Ann\r\n"
-  just_a_title | true               | "\n<title>Follow the Hidden Key"
-  other_title  | false              | "<svg>\n<title>Mine</title>\nFollow the Hidden Key\n"
-  empty        | false              | ""
-  first_line   | false              | "<title>Follow the Hidden Key</title>\n"
-  third_line   | false              | "<?xml?>\n<svg>\n<title>Follow the Hidden Key</title>\n"
-  indented     | false              | "<svg>\n <title>Follow the Hidden Key</title>\n"
-  lower_case   | false              | "<svg>\n<title>Follow the hidden key</title>\n"
-  cut_short    | false              | "<svg>\n<title>Follow the Hidden Ke"
-}
-
-const round_names: List<Text> = ["puzzle.svg", "xray.svg"]
-const game_names = files_of_game(12)
-const file_names = round_names + game_names + ["round-13.svg", "round-01.svg", "guests.txt"]
-
-type NameIndex = Int where 0 <= it < 30
-
-// Whatever is in the folder, the host keeps her files, and only one that's in the way stops a run.
-fn expect_her_files_are_kept(is_game: Bool, files: [(NameIndex, Contents)]) {
-  var hers = Map.of(files, ((n, contents)) => (file_names[n], contents))
-  with_tool(() => {
-    for name, contents in hers { write_file("party/{name}", contents.text) }
-    write_file("party/.puzzle.svg.draft", "a refusal leaves even this")
-    write_file("party/.card.svg.draft", "and this")
-    before = all_files()
-    result = run_command("-c 3 -l 6 -s 1 --out party" + if is_game { " --rounds 2" } else { "" })
-
-    hers.retain((_, contents) => not contents.is_a_picture)
-    for name, contents in hers { expect read_file("party/{name}") == contents.text }
-
-    in_the_way = (if is_game { game_names } else { round_names }).filter(name => hers.has(name))
-    if in_the_way.is_empty() {
-      expect result.exit_code == 0
-    } else {
-      expect result.exit_code == 3 and result.stdout == "" and all_files() == before
-      expect in_the_way.any(name => result.stderr.contains("party/{name}"))
-    }
-  })
-}
-
-test "the host's files are kept, whatever their name" with scenarios {
-  expect_her_files_are_kept(each(false, true), [(each(0..30), :other_title)])
-}
-
-test "a file's second line says whose it is" with scenarios {
-  contents = each(Contents.all)
-  expect_her_files_are_kept(each(false, true), [(0, contents), (2, contents)])
-}
-
-test "the host's files are kept in any folder" (is_game: Bool, files: [(NameIndex, Contents)])
-    with scenarios {
-  expect_her_files_are_kept(is_game, files)
-}
-
-test "every picture that the program saves is one that it may replace" with scenarios {
-  arguments = each("-s 1", "-s 1 --rounds 2") + each("", " --peek")
-  with_tool(() => {
-    expect run_command(arguments).exit_code == 0 and run_command(arguments).exit_code == 0
-  })
-}
-
 test "a game with the next seed has other rounds" with scenarios {
   with_tool(() => {
     expect run_command("--rounds 5 --seed 1").stdout == """
@@ -693,61 +477,4 @@ test "a game with the next seed has other rounds" with scenarios {
 
       """
   })
-}
-
-test "--out party/. saves both pictures in party" with scenarios {
-  with_tool(() => {
-    write_file("party/guests.txt", "twelve guests\n")
-    expect run_command("--seed 1 --out party/.") == CommandResult {
-      stdout: """
-        5 cups, 1 key, 21 moves in 15 seconds, seed 1
-        Difficulty 5.2
-          speed 4.6: a key's cup covers 3.5 cup sizes a second
-          closeness 5.7: decoys pass 0.26 of a cup size from it
-
-        """,
-    }
-
-    expect all_files().keys().sorted() == ["party/guests.txt", "party/puzzle.svg", "party/xray.svg"]
-    expect read_file("party/guests.txt") == "twelve guests\n"
-  })
-}
-
-test "a dot at the end of --out changes nothing, even in a refusal" with scenarios {
-  folder = each("party", "new", "new/game", ".", "party/..", "hers", "hers/card.svg")
-  (ending, options) = (each("/.", "/./", "//.", "/./."), each("", "--rounds 1"))
-  with_tool(() => {
-    for path in ["party/guests.txt", "hers/card.svg", "hers/xray.svg"] { write_file(path, drawing) }
-    dotted = run_command("-c 3 -l 6 -s 1 {options} --out {folder}{ending}")
-    saved = all_files()
-    expect run_command("-c 3 -l 6 -s 1 {options} --out {folder}") == dotted
-    expect all_files().keys().sorted() == saved.keys().sorted()
-  })
-}
-
-test "a busy folder is given up on after 8 seconds, and keeps what it had" with scenarios {
-  options = each("", "--rounds 2")
-  with_tool(() => {
-    expect run_command("{options} --seed 1 --out party").exit_code == 0
-    before = all_files()
-    main_host().run_function(() => {
-      _lock = io.lock("party/")
-      run = start_command("{options} --seed 2 --out party")
-      expect run.wait_for_exit(7900ms) is none and run.wait_for_exit(1s) == 3
-      expect run.stdout() == "" and run.stderr() == "hidden-key: \"party/\": it's busy\n"
-    })
-
-    expect all_files() == before
-  })
-}
-
-test "a folder that's let go in time is saved in" with scenarios {
-  (options, name) = each(("", "xray.svg"), ("--rounds 2", "card.svg"))
-  with_tool(() => main_host().run_function(() => {
-    lock = io.lock("./")
-    run = start_command("{options} --seed 2")
-    expect run.wait_for_exit(7s) is none and read_file(name) is none
-    _ = take lock
-    expect run.wait_for_exit(2s) == 0 and read_file(name) is not none
-  }))
 }

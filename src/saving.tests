@@ -1,3 +1,4 @@
+// These call `save` on a fake disk. Those in saving_runs.tests run the whole command.
 import file_details
 import system { FakeDisk }
 import ./deadline { deadline_from_now }
