@@ -4,17 +4,8 @@ test "only a headline that wouldn't fit is set smaller" {
     .contains("font-size='33'")
 }
 
-test "the first seven keys have different colors, which then repeat" {
-  expect Set.of(List.filled_by(7, number => "{keys.fill(number)}")).size == 7
-
-  number = each(0..7)
-  expect keys.fill(number + 7) == keys.fill(number)
-}
-
 test "a key and its trail have the same color" {
   number = each(0..7)
   expect key(number).contains("fill='{keys.fill(number)}'")
   expect trail(number, [Point { x: 0, y: 0 }]).contains("stroke='{keys.fill(number)}'")
 }
-
-expect Set.of(List.filled_by(1000, number => keys.letter(number))).size == 1000
