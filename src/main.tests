@@ -1,4 +1,6 @@
 // These run the real main on a simulated machine, to make lone rounds and then games.
+import clock { FakeClock }
+import system { FakeDisk }
 import server/scenarios { CommandResult, read_file, run_command }
 import ./helpers { all_files, files_of_game }
 
@@ -121,6 +123,17 @@ test "a round that can't be made is refused" with scenarios {
 
     expect all_files().is_empty()
   })
+}
+
+test "a slow search counts toward the wait for a busy folder"
+    with Fs, Disk, FileInfo, FileControl = FakeDisk.new(), Clock = FakeClock { step: 400 } {
+  _lock = io.lock("./")
+  start = Clock.ms
+
+  // This seed takes ten drafts, and so 4 seconds by this clock.
+  request = Request { cups: 9, keys: 5, seconds: 10, difficulty: 1 }
+  expect make_round(request, seed: 2, pause: 10, folder: ".", tells_answer: false) == 3
+  expect 8000 <= Clock.ms - start <= 10_000
 }
 
 test "a game's summary has a line for each round" with scenarios {

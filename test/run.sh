@@ -30,11 +30,13 @@ expect_text out 'in 600 seconds'
 expect_text puzzle.svg '>50</text>'
 expect_text xray.svg '</svg>'
 
-# So is one whose first several drafts miss their difficulty.
-expect_exit 0 timeout 10 "$PROGRAM" --cups 50 --keys 50 --length 600 --difficulty 3 --seed 56
+# So is one whose first six drafts miss. The easiest level's drafts are the quickest, which leaves a
+# slow build most of the search's 8 seconds to spare.
+unlucky='--cups 50 --keys 50 --length 600 --difficulty 1 --seed 145'
+expect_exit 0 timeout 10 "$PROGRAM" $unlucky
 
 # In a busy folder it's refused in time, since the search counts toward the wait.
-expect_exit 3 flock . timeout 10 "$PROGRAM" --cups 50 --keys 50 --length 600 --difficulty 3 --seed 56
+expect_exit 3 flock . timeout 10 "$PROGRAM" $unlucky
 expect_text err busy
 
 # This one is refused only after every draft has been tried.
