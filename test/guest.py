@@ -8,7 +8,8 @@ import math
 import re
 from statistics import fmean
 
-from host import PAUSE_SECONDS, Request, make_round, peek_ms, running_ms
+from host import (LIFT_MS, PAUSE_SECONDS, SETTLE_MS, Request, make_round, peek_ms, running_ms, showing_ms,
+                  shuffle_begins_ms)
 from player import load, numbers, tag
 
 FRAME_MS = 1000 / 60
@@ -113,11 +114,12 @@ def answer_by_reading(printed):
 
 def check_peek(puzzle, xray, printed, request):
     """Checks when the peek is and what it shows. That each key is at its own cup is left to `watch`."""
-    showing_ms = 2500 + 500 * request.keys
-    begun = showing_ms + 1100
+    begun = shuffle_begins_ms(request)
     breaks = [move.end for cup in puzzle.descendants() for move in cup.motions if not move.holds]
     rise = min(end for end in breaks if end - begun >= request.seconds * 500)
-    up, down, covered = rise + 500, rise + 500 + showing_ms, rise + 1000 + showing_ms
+    up = rise + LIFT_MS
+    down = up + showing_ms(request)
+    covered = down + LIFT_MS
     [listed] = re.findall(r"([\d.]+) s  peek", printed)
     assert abs(float(listed) - (rise - begun) / 1000) <= 0.05 + 1e-9, "the sheet has the wrong time"
 
@@ -130,7 +132,7 @@ def check_peek(puzzle, xray, printed, request):
                 assert frame.keys.keys() == start.keys.keys(), f"a key is missing from the peek at {time}"
             if up <= time <= down:
                 assert frame.cups == start.cups, f"a cup isn't up at {time}"
-            if covered <= time <= covered + 600:
+            if covered <= time <= covered + SETTLE_MS:
                 assert frame.cups == resting.cups, f"a cup isn't resting at {time}"
 
 
@@ -152,8 +154,7 @@ def watch(cup_count, key_count, seconds, difficulty, seed, peek=False):
     assert len(cups) == cup_count and len(holders) == key_count == len(answer)
 
     # Nothing moves while the keys are being shown, and then the cups take half a second to come down.
-    showing_ms = 2500 + 500 * key_count
-    assert puzzle.frame(showing_ms) == last, "the keys aren't shown for long enough"
+    assert puzzle.frame(showing_ms(request)) == last, "the keys aren't shown for long enough"
 
     # For each key: where it was last seen, and whether its cup has stood at another place since.
     places = [last.texts[str(number)] for number in range(1, cup_count + 1)]
@@ -203,8 +204,8 @@ def watch(cup_count, key_count, seconds, difficulty, seed, peek=False):
             assert time - asked_at > PAUSE_SECONDS * 1000 - 2 * FRAME_MS, "the pause is too short"
         last = frame
 
-    assert abs(covered_at - showing_ms - 500) < 2 * FRAME_MS, "the keys are shown for the wrong time"
-    assert abs(asked_at - covered_at - 600 - seconds * 1000 - peek_ms(request)) < 2 * FRAME_MS, "the wrong length"
+    assert abs(covered_at - showing_ms(request) - LIFT_MS) < 2 * FRAME_MS, "the keys are shown for the wrong time"
+    assert abs(asked_at - covered_at - SETTLE_MS - seconds * 1000 - peek_ms(request)) < 2 * FRAME_MS, "the wrong length"
     for end in (last, xray.frame(time)):
         assert end.keys == {key: end.texts[cup] for key, cup in answer.items()}
         assert all(cup.imag < key.imag - 50 for key in end.keys.values() for cup in end.cups if is_under(key, cup))

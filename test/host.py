@@ -1,4 +1,4 @@
-"""Runs the built program, $PROGRAM, as a host would."""
+"""Runs the built program, $PROGRAM, as a host would, and says when its pictures should do what."""
 import os
 import re
 import subprocess
@@ -6,15 +6,31 @@ from collections import namedtuple
 
 PAUSE_SECONDS = 2
 
+# The times here are the ones in NOTES.md. These are for the cups to rise or come down, and to rest.
+LIFT_MS, SETTLE_MS = 500, 600
+
 Request = namedtuple("Request", "cups keys seconds difficulty seed peek", defaults=[False])
 
 # `answer` has the number of each key's cup, by the key's letter.
 Sheet = namedtuple("Sheet", "text answer")
 
 
+def showing_ms(request):
+    """How long the cups stay up, at the start or in a peek."""
+    return 2500 + 500 * request.keys
+
+
+def shuffle_begins_ms(request):
+    return showing_ms(request) + LIFT_MS + SETTLE_MS
+
+
+def shuffle_ends_ms(request):
+    return shuffle_begins_ms(request) + 1000 * request.seconds + peek_ms(request)
+
+
 def peek_ms(request):
     """How long the shuffle stops for: the cups rise, stay up, come down and rest."""
-    return 500 + (2500 + 500 * request.keys) + 500 + 600 if request.peek else 0
+    return LIFT_MS + showing_ms(request) + LIFT_MS + SETTLE_MS if request.peek else 0
 
 
 def running_ms(request):

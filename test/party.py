@@ -9,11 +9,10 @@ import os
 import time
 
 from browser import SCREEN, chromium
-from host import PAUSE_SECONDS, Request, make_game, make_round, peek_ms
-from player import load
+from host import LIFT_MS, PAUSE_SECONDS, SETTLE_MS, Request, make_game, make_round, shuffle_ends_ms
+from player import check_seen, load
 
 HOUR_MS = 3_600_000
-LIFT_MS = 500
 BUTTONS, WORDS = "#controls rect", "#controls text"
 ALL_ELSE = "use, .key, text:not(#controls text)"
 
@@ -53,11 +52,7 @@ class Screen:
     def expect(self, times, frames, controls):
         for moment, seen, frame in zip(times, self.browser.frames(times), frames, strict=True):
             words = [text.partition(" · seed")[0] for text in frame.texts]
-            assert seen["texts"] == words + controls, f"it says {seen['texts']} at {moment}"
-            assert [letter for letter, _ in seen["keys"]] == list(frame.keys), f"the keys differ at {moment}"
-            points = seen["cups"] + [point for _, point in seen["keys"]]
-            for point, expected in zip(points, frame.cups + list(frame.keys.values()), strict=True):
-                assert abs(complex(*point) - expected) < 0.1, f"{point} isn't at {expected} at {moment}"
+            check_seen(seen, frame._replace(texts=words + controls), f"at {moment}")
         self.now = times[-1]
 
     def expect_to_play(self, lone, begin, end, began_at, controls):
@@ -101,7 +96,7 @@ def button_places(browser, folder):
 
 def play_puzzle(screen, request, label, way_on):
     lone = load("puzzle.svg")
-    asked = 3600 + 500 * request.keys + 1000 * request.seconds + peek_ms(request)
+    asked = shuffle_ends_ms(request)
     revealed = asked + 1000 * PAUSE_SECONDS
     screen.expect_to_wait(lone.frame(0), [label, "Start"])
 
@@ -123,7 +118,7 @@ def play_puzzle(screen, request, label, way_on):
 
 def play_xray(screen, request, label, way_on):
     lone = load("xray.svg")
-    lifted = 4200 + 500 * request.keys + 1000 * request.seconds + peek_ms(request) + LIFT_MS
+    lifted = shuffle_ends_ms(request) + SETTLE_MS + LIFT_MS
     screen.expect_to_play(lone, 0, lifted - 2000, 0, [label])
     screen.click_all_but()
     screen.expect_to_play(lone, lifted - 2000, lifted, lifted - 2000, [label])
@@ -155,6 +150,7 @@ def host(browser, cups, keys, seconds, levels, seed, peek=False):
 def host_in_real_time(browser):
     """The checks above pause the picture's clock, and this lets it run."""
     make_game("--rounds 2 -c 2 -l 3 -s 1 -o quick")
+    first_round = Request(2, 1, 3, 5, seed=1)
     screen = Screen(browser, button_places(browser, "quick"))
 
     def seconds_until(words, since):
@@ -166,16 +162,17 @@ def host_in_real_time(browser):
         return time.monotonic() - since
 
     browser.call("() => document.documentElement.unpauseAnimations()")
-    for button, next_button, seconds in [("Start", "Reveal", 7.1), ("Reveal", "Next round", 0.5)]:
+    steps = [("Start", "Reveal", shuffle_ends_ms(first_round)), ("Reveal", "Next round", LIFT_MS)]
+    for button, next_button, length_ms in steps:
         time.sleep(1)
         clicked_at = time.monotonic()
         browser.click(*screen.places[button])
         screen.click(button, count=2)
-        assert seconds_until(next_button, clicked_at) > seconds - 0.25
+        assert seconds_until(next_button, clicked_at) > length_ms / 1000 - 0.25
 
     browser.post("Page.reload")
     browser.wait_for_picture()
-    make_round(Request(2, 1, 3, 5, seed=1))
+    make_round(first_round)
     screen.expect_to_wait(load("puzzle.svg").frame(0), ["Round 1 of 2", "Start"])
 
 

@@ -5,7 +5,7 @@ guest.py sees only what player.py shows it, so its findings depend on this.
 """
 from browser import chromium
 from host import Request, make_round, running_ms
-from player import load
+from player import check_seen, load
 
 
 def compare(browser, path, length_ms):
@@ -14,12 +14,7 @@ def compare(browser, path, length_ms):
     picture = load(path)
     browser.open(path)
     for time, seen in zip(times, browser.frames(times), strict=True):
-        frame, moment = picture.frame(time), f"in {path} at {time}"
-        assert seen["texts"] == list(frame.texts), f"the words differ {moment}"
-        assert [letter for letter, _ in seen["keys"]] == list(frame.keys), f"the keys differ {moment}"
-        points = seen["cups"] + [point for _, point in seen["keys"]]
-        for point, expected in zip(points, frame.cups + list(frame.keys.values()), strict=True):
-            assert abs(complex(*point) - expected) < 0.1, f"{point} isn't at {expected} {moment}"
+        check_seen(seen, picture.frame(time), f"in {path} at {time}")
 
 
 handoffs = 0

@@ -83,3 +83,12 @@ class Node:
 
 def load(path):
     return Node(xml.parse(path).getroot())
+
+
+def check_seen(seen, frame, moment):
+    """Checks that one of `Browser.frames` has the frame's words, keys and cups, in the same places."""
+    assert seen["texts"] == list(frame.texts), f"it says {seen['texts']} {moment}"
+    assert [letter for letter, _ in seen["keys"]] == list(frame.keys), f"the keys differ {moment}"
+    points = seen["cups"] + [point for _, point in seen["keys"]]
+    for point, expected in zip(points, frame.cups + list(frame.keys.values()), strict=True):
+        assert abs(complex(*point) - expected) < 0.1, f"{point} isn't at {expected} {moment}"
