@@ -113,7 +113,7 @@ def answer_by_reading(printed):
 
 
 def check_peek(puzzle, xray, printed, request):
-    """Checks when the peek is and what it shows. That each key is at its own cup is left to `watch`."""
+    """Checks when the peek is and what it shows. That each key is at its own cup is left to `Guest`."""
     begun = shuffle_begins_ms(request)
     breaks = [move.end for cup in puzzle.descendants() for move in cup.motions if not move.holds]
     rise = min(end for end in breaks if end - begun >= request.seconds * 500)
@@ -136,6 +136,97 @@ def check_peek(puzzle, xray, printed, request):
                 assert frame.cups == resting.cups, f"a cup isn't resting at {time}"
 
 
+class Guest:
+    """Follows every cup and key through a puzzle, a frame at a time."""
+
+    def __init__(self, first, diameter):
+        self.last, self.diameter = first, diameter
+        self.cups = first.cups  # Each cup keeps its index here, wherever it goes.
+        self.places = [first.texts[str(number)] for number in range(1, len(first.cups) + 1)]
+        self.holders = {letter: cup_over(at, first.cups) for letter, at in first.keys.items()}
+
+        # For each key: where it was last seen, and whether its cup has stood at another place since.
+        self.seen_at, self.has_moved = {}, {}
+
+        # How many times a key has been seen well clear of every cup.
+        self.passing_frames = 0
+
+    def see(self, frame, time):
+        self.follow_cups(frame, time)
+        for letter in self.holders:
+            self.follow_key(letter, frame, time)
+        assert len(set(self.holders.values())) == len(self.holders), f"two keys share a cup at {time}"
+        self.last = frame
+
+    def follow_cups(self, frame, time):
+        cups = [nearest(frame.cups, cup) for cup in self.cups]
+        assert len(set(cups)) == len(frame.cups) == len(self.cups), f"a cup is lost at {time}"
+        assert all(abs(a - b) < self.diameter / 2 for a, b in zip(self.cups, cups)), f"a jump at {time}"
+        assert all(abs(a - b) >= self.diameter for i, a in enumerate(cups) for b in cups[:i]), f"an overlap at {time}"
+        self.cups = cups
+
+    def follow_key(self, letter, frame, time):
+        at, was_at, cup = frame.keys.get(letter), self.last.keys.get(letter), self.cup_of(letter)
+        if at is not None and was_at is None:
+            assert is_under(at, cup), f"key {letter} appears elsewhere at {time}"
+        elif at is not None:
+            assert abs(at - was_at) < self.diameter / 2, f"key {letter} jumps at {time}"
+            self.passing_frames += all(abs(at - other) > self.diameter * 0.8 for other in self.cups)
+        elif was_at is not None:
+            cover = nearest(self.cups, was_at)
+            assert abs(cover - was_at) < 5, f"key {letter} vanishes in the open at {time}"
+            self.holders[letter] = self.cups.index(cover)
+            self.seen_at[letter], self.has_moved[letter] = was_at, False
+        else:
+            place = nearest(self.places, cup)
+            self.has_moved[letter] |= abs(place - cup) < 5 and place != nearest(self.places, self.seen_at[letter])
+
+    def cup_of(self, letter):
+        return self.cups[self.holders[letter]]
+
+    def check_guess(self, answer):
+        assert not self.last.keys, "a key shows while guests are guessing"
+        assert all(self.has_moved[key] for key in answer), "a key has stayed where it was seen"
+        assert all(self.cup_of(key) == self.last.texts[cup] for key, cup in answer.items()), "the guess is wrong"
+
+    def check_replay(self, replay, time):
+        assert replay.cups == self.last.cups, f"the X-ray's cups differ at {time}"
+        for letter in self.holders:
+            expected = self.last.keys.get(letter, self.cup_of(letter))
+            assert abs(replay.keys[letter] - expected) < 0.01, f"the X-ray's key differs at {time}"
+
+
+def play(guest, puzzle, xray, request, answer):
+    """Shows the guest the whole puzzle, and checks how long each part of it takes."""
+    assert puzzle.frame(showing_ms(request)) == puzzle.frame(0), "the keys aren't shown for long enough"
+
+    covered_at, asked_at = None, None
+    for count in range(1, round(running_ms(request) / FRAME_MS)):
+        time = count * FRAME_MS
+        frame = puzzle.frame(time)
+        guest.see(frame, time)
+        if covered_at is None and not frame.keys:
+            covered_at = time
+        if any(text.startswith("Which cup") for text in frame.texts):
+            asked_at = asked_at or time
+            guest.check_guess(answer)
+        elif asked_at is None:
+            guest.check_replay(xray.frame(time), time)
+        else:
+            assert time - asked_at > PAUSE_SECONDS * 1000 - 2 * FRAME_MS, "the pause is too short"
+
+    assert abs(covered_at - showing_ms(request) - LIFT_MS) < 2 * FRAME_MS, "the keys are shown for the wrong time"
+    shuffle_ms = asked_at - covered_at - SETTLE_MS - peek_ms(request)
+    assert abs(shuffle_ms - request.seconds * 1000) < 2 * FRAME_MS, "the wrong length"
+    check_answer_shows(frame, answer)
+    check_answer_shows(xray.frame(time), answer)
+
+
+def check_answer_shows(end, answer):
+    assert end.keys == {key: end.texts[cup] for key, cup in answer.items()}
+    assert all(cup.imag < key.imag - 50 for key in end.keys.values() for cup in end.cups if is_under(key, cup))
+
+
 def watch(cup_count, key_count, seconds, difficulty, seed, peek=False):
     """Returns how many handoffs the round had."""
     request = Request(cup_count, key_count, seconds, difficulty, seed, peek)
@@ -148,71 +239,13 @@ def watch(cup_count, key_count, seconds, difficulty, seed, peek=False):
     if peek:
         check_peek(puzzle, xray, printed, request)
 
-    last = puzzle.frame(0)
-    cups = last.cups
-    holders = {letter: cup_over(at, cups) for letter, at in last.keys.items()}
-    assert len(cups) == cup_count and len(holders) == key_count == len(answer)
-
-    # Nothing moves while the keys are being shown, and then the cups take half a second to come down.
-    assert puzzle.frame(showing_ms(request)) == last, "the keys aren't shown for long enough"
-
-    # For each key: where it was last seen, and whether its cup has stood at another place since.
-    places = [last.texts[str(number)] for number in range(1, cup_count + 1)]
-    seen_at, has_moved = {}, {}
-
-    covered_at, asked_at, passing_frames = None, None, 0
-    for count in range(1, round(running_ms(request) / FRAME_MS)):
-        time = count * FRAME_MS
-        frame = puzzle.frame(time)
-        followed = [nearest(frame.cups, cup) for cup in cups]
-        assert len(set(followed)) == len(frame.cups) == cup_count, f"a cup is lost at {time}"
-        assert all(abs(a - b) < diameter / 2 for a, b in zip(cups, followed)), f"a jump at {time}"
-        cups = followed
-        assert all(abs(a - b) >= diameter for i, a in enumerate(cups) for b in cups[:i]), time
-
-        for letter, holder in holders.items():
-            at, was_at = frame.keys.get(letter), last.keys.get(letter)
-            if at is not None and was_at is None:
-                assert is_under(at, cups[holder]), f"key {letter} appears elsewhere at {time}"
-            elif at is not None:
-                assert abs(at - was_at) < diameter / 2, f"key {letter} jumps at {time}"
-                passing_frames += all(abs(at - cup) > diameter * 0.8 for cup in cups)
-            elif was_at is not None:
-                cover = nearest(cups, was_at)
-                assert abs(cover - was_at) < 5, f"key {letter} vanishes in the open at {time}"
-                holders[letter] = cups.index(cover)
-                seen_at[letter], has_moved[letter] = was_at, False
-            else:
-                place = nearest(places, cups[holder])
-                has_moved[letter] |= abs(place - cups[holder]) < 5 and place != nearest(places, seen_at[letter])
-        assert len(set(holders.values())) == key_count, f"two keys share a cup at {time}"
-
-        if covered_at is None and not frame.keys:
-            covered_at = time
-        if any(text.startswith("Which cup") for text in frame.texts):
-            asked_at = asked_at or time
-            assert not frame.keys, "a key shows while guests are guessing"
-            assert all(has_moved[key] for key in answer), "a key has stayed where it was seen"
-            assert all(cups[holders[key]] == frame.texts[cup] for key, cup in answer.items())
-        elif asked_at is None:
-            replay = xray.frame(time)
-            assert replay.cups == frame.cups, f"the X-ray's cups differ at {time}"
-            for letter, holder in holders.items():
-                expected = frame.keys.get(letter, cups[holder])
-                assert abs(replay.keys[letter] - expected) < 0.01, f"the X-ray's key differs at {time}"
-        else:
-            assert time - asked_at > PAUSE_SECONDS * 1000 - 2 * FRAME_MS, "the pause is too short"
-        last = frame
-
-    assert abs(covered_at - showing_ms(request) - LIFT_MS) < 2 * FRAME_MS, "the keys are shown for the wrong time"
-    assert abs(asked_at - covered_at - SETTLE_MS - seconds * 1000 - peek_ms(request)) < 2 * FRAME_MS, "the wrong length"
-    for end in (last, xray.frame(time)):
-        assert end.keys == {key: end.texts[cup] for key, cup in answer.items()}
-        assert all(cup.imag < key.imag - 50 for key in end.keys.values() for cup in end.cups if is_under(key, cup))
+    guest = Guest(puzzle.frame(0), diameter)
+    assert len(guest.cups) == cup_count and len(guest.holders) == key_count == len(answer)
+    play(guest, puzzle, xray, request, answer)
 
     # Each handoff's key is well clear of every cup for at least a tenth of a second.
     handoffs = printed.count("hand off")
-    assert passing_frames >= 6 * handoffs and (passing_frames > 0) == (handoffs > 0)
+    assert guest.passing_frames >= 6 * handoffs and (guest.passing_frames > 0) == (handoffs > 0)
     return handoffs
 
 
