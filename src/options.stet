@@ -76,6 +76,18 @@ fn Options.clash(self) -> Clash? {
 }
 
 pub fn read_options() -> Options {
+  claim if succeeds and result.rounds is not none {
+    result.keys <= 5 and result.length <= 60 and result.pause is none
+  }
+
+  claim if succeeds and result.final is some(final) {
+    (result.rounds else 1) >= 2 and final >= result.difficulty
+  }
+
+  claim if succeeds {
+    result.keys <= result.cups and can_count_on(result.seed else 0, result.rounds else 1)
+  }
+
   options = cli.read<Options>(tool) catch e { fail reworded(e, Env.args()) }
   if options.clash() is some(clash) { fail cli.invalid(tool, clash.message) }
   options

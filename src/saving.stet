@@ -66,7 +66,7 @@ pub fn save(folder: Path, kind: Kind, drawn: [Picture], deadline: MonotonicTime)
   // Every name is checked before anything is changed, and a refusal comes before any change.
   claim before io.remove(_, _) { are_all_checked(folder, kind) }
   claim before io.stage(_, _, _, _) { are_all_checked(folder, kind) }
-  claim before io.rename(_, _, _) { are_all_checked(folder, kind) }
+  claim before io.rename(_, to, _) { check_not_protected(to, _) returned _ }
   claim before check_not_protected(_, _) { not io.remove called and not io.stage called }
 
   // No old picture is lost until all of the new ones have been written, and nothing else is.
