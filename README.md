@@ -113,7 +113,7 @@ hidden drafts, such as .card.svg.draft.
 
 ## When the command refuses
 
-A round or a game is made or refused within 10 seconds, and the largest usually takes a second or two.
+A round or a game is made or refused within 10 seconds, and even the largest usually takes under 2.
 
 - **It exits with 1 if it finds no fair round,** and for a game it names the first such round. That
   can happen for a length below about 6 seconds, or up to about 10 for an easy round with dozens of
@@ -133,8 +133,8 @@ A round or a game is made or refused within 10 seconds, and the largest usually 
 - **The very largest X-rays stutter** as they play.
 - **The answer is in the puzzle's file,** for any guest who opens it as text.
 - **A kill, which includes Ctrl-C, can leave a save half done.** So can a power cut or a disk error. A
-  round may be left with no X-ray, and a game with pictures missing, but old pictures are never left
-  mixed with new ones. Run the command again to mend it.
+  round may be left with no X-ray, and a game with pictures missing, but neither is left with a mix
+  of old and new pictures. Run the command again to mend it.
 - **A picture that you've edited may still be replaced,** since it probably still has its second line.
   To keep one, move it to another folder. A file that you put in the folder during the save itself
   may be replaced too.
